@@ -1,0 +1,20 @@
+# Notes
+
+## Open questions
+- **How is a background call recognized?** The spec doesn't say. Here it's a call that ends after its parent, or that its collector marks `"background": true`. Timings alone can't reveal a background call that happens to finish in time, so unmarked it may be blamed.
+- **What about clocks that disagree?** They aren't corrected. A call that seems to start before its parent is blamed only from its parent's start. One that seems to end after its parent, even by a microsecond, is background, and its time goes to the parent.
+- **Was a call waited for if it was still running when the next call on the chain started?** Here it wasn't, since the next call evidently didn't need its answer. That time goes to an earlier sibling or to the parent.
+- **When has a request arrived in full?** Nothing says so, and a missing leaf leaves no trace. A request counts as soon as its calls form one tree, and is worked out again when more arrive.
+
+## Rules that always hold
+1. The pieces of a request's waiting chain never overlap, and add up exactly to its duration in microseconds.
+2. A background call gets no blame, and nor does anything that it called.
+3. No call is blamed for time when it wasn't running, or when it was waiting for a call of its own.
+4. A request with a missing parent is marked incomplete, and is in no ranking.
+5. The order in which calls arrive makes no difference, and a call that's sent twice counts once.
+6. In a ranking, the teams' delays add up to the time that viewers waited.
+7. Only collectors and admins upload timings, and only engineers and admins read them.
+
+## Other rules
+- Of siblings that end together, the one that started first is on the chain, and then the one whose id sorts first.
+- A call that took no time is never on the chain.
