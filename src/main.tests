@@ -1,0 +1,41 @@
+// Helpers for the tests that run the real server beside an empty database, on a simulated network
+// and clock. Each module's scenes are in its own tests.
+import json
+import keys { FakeKeys }
+import server/db { Schema }
+import server/scenarios { TestClient, anonymous, as_user }
+import server/test_db
+
+const admin_token: Str = "the admin's token for tests"
+
+// The test database accepts any client, so its password is empty.
+pub fn test_keys() -> FakeKeys {
+  FakeKeys.with_keys([("DATABASE_URL", "".bytes), ("ADMIN_TOKEN", admin_token.bytes)])
+}
+
+with scenarios
+with Keys, KeyChecks = test_keys()
+
+pub fn with_server(scene: fn()) { test_db.run(main, database.Migrations.steps, scene) }
+
+fn with_token(name: Str, token: Str) -> TestClient {
+  as_user(name).with_header("authorization", "Bearer {token}")
+}
+
+pub fn admin() -> TestClient { with_token("admin", admin_token) }
+
+pub fn add_account(role: Role) -> TestClient {
+  body = json.object().put("name", role.name).put("role", role).finish()
+  id = admin().post("/accounts", body).int_at("id")
+  with_token("{role.name}{id}", admin().post("/accounts/{id}/token", "").text_at("token"))
+}
+
+test "only admins hand out tokens, and a new token ends the last one" {
+  with_server(() => {
+    engineer = add_account(:engineer)
+    expect anonymous().post("/accounts/2/token", "").status() == 401
+    expect engineer.post("/accounts/2/token", "").status() == 403
+    expect admin().post("/accounts/2/token", "").status() == 201
+    expect engineer.post("/accounts/2/token", "").status() == 401
+  })
+}
