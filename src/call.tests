@@ -1,0 +1,23 @@
+// A call whose team and operation are both named after its id.
+pub fn timed(id: Name, parent_id: Name?, start_us: Micros, end_us: Micros) -> Call {
+  Call { id, parent_id, team: id, operation: id, start_us, end_us }
+}
+
+pub fn in_background(call: Call) -> Call { Call { ..copy call, background: true } }
+
+// Few values, so that calls often touch, tie and overlap.
+type Tick = Int where 0 <= it <= 12
+
+pub data Sketch { parent: u8, from: Tick, to: Tick, dice: Tick }
+
+// Makes generated values into calls that form one tree, whose root is the first.
+pub fn sketched(sketches: [Sketch]) -> List<Call> {
+  var calls: List<Call> = [timed("root", none, 1, 11)]
+  for at, sketch in sketches {
+    parent = calls[Int(sketch.parent) % calls.size]
+    call = timed("c{at}", parent.id, min(sketch.from, sketch.to), max(sketch.from, sketch.to))
+    calls.push(if sketch.dice == 5 { in_background(call) } else { call })
+  }
+
+  calls
+}
