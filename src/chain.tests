@@ -1,0 +1,95 @@
+import ./call { Sketch, in_background, sketched, timed }
+
+fn chain_of(calls: [Call]) -> Text {
+  assembled = tree.assemble(calls)
+  waiting_chain(assembled)
+    .map(piece => "{assembled.nodes[piece.node].call.id} {piece.start_us}-{piece.end_us}")
+    .join(", ")
+}
+
+fn under_root(calls: List<Call>) -> Text { chain_of(calls + [timed("root", none, 0, 100)]) }
+
+test "calls that follow each other are all blamed, and the gaps go to their parent" {
+  calls = [timed("a", "root", 10, 40), timed("b", "root", 40, 90), timed("c", "b", 50, 90)]
+  expect under_root(calls) == "root 0-10, a 10-40, b 40-50, c 50-90, root 90-100"
+}
+
+test "the slowest call may not matter at all" {
+  calls = [timed("slow", "root", 0, 95), timed("a", "root", 0, 50), timed("b", "root", 50, 100)]
+  expect under_root(calls) == "a 0-50, b 50-100"
+}
+
+test "a call that outlives its parent gets no blame, and nor do its children" {
+  expect under_root([timed("log", "root", 10, 101), timed("disk", "log", 20, 90)]) == "root 0-100"
+  expect under_root([timed("a", "root", 0, 50), timed("log", "a", 20, 90)]) == "a 0-50, root 50-100"
+}
+
+test "a call that's marked as background gets no blame, and hides no sibling" {
+  warm = in_background(timed("warm", "root", 0, 99))
+  calls = [warm, timed("disk", "warm", 5, 95), timed("a", "root", 0, 60)]
+  expect under_root(calls) == "a 0-60, root 60-100"
+}
+
+test "the viewer waits for the root, however it's marked" {
+  expect chain_of([in_background(timed("root", none, 0, 5))]) == "root 0-5"
+}
+
+test "a call that seems to start before its parent is blamed from its parent's start" {
+  calls = [timed("a", "root", 30, 100), timed("early", "a", 10, 60)]
+  expect under_root(calls) == "root 0-30, early 30-60, a 60-100"
+}
+
+test "a tie goes to the earlier start, and then to the first id" {
+  expect under_root([timed("a", "root", 5, 100), timed("b", "root", 0, 100)]) == "b 0-100"
+  expect under_root([timed("b", "root", 0, 100), timed("a", "root", 0, 100)]) == "a 0-100"
+}
+
+test "a call that took no time has no piece, and hides no sibling" {
+  expect under_root([timed("a", "root", 0, 100), timed("b", "root", 100, 100)]) == "a 0-100"
+  expect chain_of([timed("root", none, 7, 7), timed("a", "root", 0, 7)]) == ""
+}
+
+test "calls may nest to any depth" {
+  var calls: List<Call> = [timed("0", none, 0, 20_000)]
+  for depth in 1..10_000 {
+    calls.push(timed("{depth}", "{depth - 1}", depth, 20_000 - depth))
+  }
+
+  expect waiting_chain(tree.assemble(calls)).size == 19_999
+}
+
+// A slow model, which steps back a microsecond at a time. At each it asks whether a child has just
+// returned, and if so follows that child back to its start. It returns whom each one is blamed on.
+fn blamed_by_model(calls: [Call], caller: Call, from_us: Int) -> List<Text> {
+  var blamed = List<Text>(), now: Int = caller.end_us
+  while now > from_us {
+    returned = calls.filter(call => {
+      call.parent_id == some(caller.id)
+        and not call.background
+        and call.start_us < now
+        and call.end_us == now
+    })
+
+    earlier: List<Text> = match returned.min_by(call => (call.start_us, call.id[..])) {
+      some(child) => blamed_by_model(calls, child, max(from_us, child.start_us))
+      none => [caller.id]
+    }
+
+    now -= earlier.size
+    blamed = earlier + blamed
+  }
+
+  blamed
+}
+
+test "each microsecond is blamed as the model has it" (sketches: List<Sketch>) {
+  calls = sketched(sketches)
+  assembled = tree.assemble(calls)
+
+  var blamed = List<Text>()
+  for piece in waiting_chain(assembled) {
+    for _ in piece.start_us..piece.end_us { blamed.push(assembled.nodes[piece.node].call.id) }
+  }
+
+  expect blamed == blamed_by_model(calls, calls[0], calls[0].start_us)
+}
