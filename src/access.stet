@@ -23,6 +23,16 @@ fn require_role(caller: SignedIn<Text>, role: Role) {
   if caller.role != Int(role) and caller.role != Int(Role.admin) { fail error.forbidden() }
 }
 
+pub check Collector {}
+
+pub Collector is verbs.Caller<Text> {
+  checks = ["collector"]
+  fn admit(take by: SignedIn<Text>, _given: (), edit _tx: verbs.NoDatabase) -> Collector {
+    require_role(by, :collector)
+    Collector {}
+  }
+}
+
 pub check Engineer {}
 
 pub Engineer is verbs.Caller<Text> {
@@ -77,3 +87,14 @@ pub Releases is row_ids.Table {
 }
 
 pub fn releases(_: Engineer) -> sql.Writable<Releases, sql.Everyone> { Releases.rows() }
+
+pub type Requests {}
+Requests is tables.Shared { name = "request" }
+
+pub fn requests_to_write(_: Collector) -> sql.Writable<Requests, sql.Everyone> { Requests.rows() }
+
+pub type Calls {}
+Calls is tables.Shared { name = "call" }
+
+pub fn calls(_: Engineer) -> sql.Rows<Calls> { Calls.rows().read_only() }
+pub fn calls_to_write(_: Collector) -> sql.Writable<Calls, sql.Everyone> { Calls.rows() }

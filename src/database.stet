@@ -33,5 +33,22 @@ pub Migrations is db.Schema {
         create index release_by_time on release (released_at, id)
         """,
     ),
+    db.step(
+      "create_request",
+      """
+        create table request (id text primary key);
+        create table call (
+          request_id text not null references request,
+          id text not null,
+          parent_id text,
+          team text not null,
+          operation text not null,
+          start_us bigint not null,
+          end_us bigint not null,
+          background boolean not null,
+          primary key (request_id, id),
+          check (start_us between 0 and end_us))
+        """,
+    ),
   ]
 }

@@ -1,4 +1,5 @@
 // Puts a request's calls, which arrive in any order, into a tree.
+import json { Json }
 import ./call { Call, Name }
 
 // `parent` is a position in the tree's nodes.
@@ -24,6 +25,7 @@ pub fn Tree.root(self) -> read Call { @nodes[0].call }
 
 // Why some calls don't form a tree.
 pub type Flaw = missing_parent | several_roots | cycle
+pub Flaw is Json
 
 spec fn has_call(calls: [Call], id: Name) -> Bool {
   any call in calls { call.id == id }

@@ -1,0 +1,67 @@
+// Collectors upload a request's calls, and engineers look at its waiting chain.
+import error
+import format
+import json { Json }
+import sql { Row }
+import server/db { Tx }
+import server/http
+import server/row
+import server/verbs { Verbs }
+import ./access { Collector, Engineer }
+import ./analysis { Analysis, Status }
+import ./call { Call, Name }
+
+// Each upload analyzes its whole request again, so this bounds an upload's work.
+const max_calls = 10_000
+
+pub fn add_routes(edit router: http.Router<Text>) {
+  router.with(http.Options { max_body: 16 << 20, cpu: 2s }, group => {
+    // A call's id already makes it safe to send again.
+    group.change("POST /requests/:id/calls", upload, key: :ignored)
+  })
+
+  router.read("GET /requests/:id", show_request)
+}
+
+type Batch = List<Call> where 1 <= it.size <= max_calls
+
+data Upload is Json { calls: Batch }
+data Receipt is Json { added: Int, call_count: Int, status: Status }
+data CallRow is Row { request_id: Text, call: Call }
+
+fn upload(collector: Collector, edit tx: Tx, id: Name, body: Upload) -> Receipt {
+  lock_request(edit tx, collector, id)
+
+  rows = access.calls_to_write(collector)
+  stored = tx.all<Call>("select * from {rows} where request_id = {id}")
+  added = call.unseen(stored, body.calls) catch e {
+    fail error.conflict(
+      "calls[{e.position}] differs from an earlier call with its id.",
+      code: "call_differs",
+    )
+  }
+
+  calls = stored + added
+  if calls.size > max_calls {
+    fail error.conflict("A request can have at most {max_calls} calls.", code: "too_many_calls")
+  }
+
+  _ = tx.insert_all(rows, added.map(call => CallRow { request_id: id, call }))
+  Receipt { added: added.size, call_count: calls.size, status: analysis.analyze(calls).status }
+}
+
+// Uploads to one request take turns, so that each sees the calls of all those before it.
+fn lock_request(edit tx: Tx, collector: Collector, id: Str) {
+  requests = access.requests_to_write(collector)
+  tx.execute("insert into {requests} (id) values ({id}) on conflict (id) do nothing")
+  _ = row.required(tx.one<Text>("select id from {requests} where id = {id} for update"))
+}
+
+data RequestView is Json { id: Text, call_count: Int, analysis: format.Flat<Analysis> }
+
+fn show_request(engineer: Engineer, id: Name) -> RequestView {
+  calls = db.all<Call>("select * from {access.calls(engineer)} where request_id = {id}")
+  if calls.is_empty() { fail error.not_found() }
+
+  RequestView { id, call_count: calls.size, analysis: format.Flat(analysis.analyze(calls)) }
+}
