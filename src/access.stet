@@ -91,6 +91,7 @@ pub fn releases(_: Engineer) -> sql.Writable<Releases, sql.Everyone> { Releases.
 pub type Requests {}
 Requests is tables.Shared { name = "request" }
 
+pub fn requests(_: Engineer) -> sql.Rows<Requests> { Requests.rows().read_only() }
 pub fn requests_to_write(_: Collector) -> sql.Writable<Requests, sql.Everyone> { Requests.rows() }
 
 pub type Calls {}
@@ -98,3 +99,8 @@ Calls is tables.Shared { name = "call" }
 
 pub fn calls(_: Engineer) -> sql.Rows<Calls> { Calls.rows().read_only() }
 pub fn calls_to_write(_: Collector) -> sql.Writable<Calls, sql.Everyone> { Calls.rows() }
+
+pub type Blame {}
+Blame is tables.Shared { name = "blame" }
+
+pub fn blame_to_write(_: Collector) -> sql.Writable<Blame, sql.Everyone> { Blame.rows() }

@@ -21,7 +21,7 @@ pub data Analysis {
   status: Status,
   flaw: Flaw? = none,
   missing_parents: List<Name> = [],
-  started_at: Moment? = none,
+  started_at: Moment,  // The root's start, or the earliest call's if they don't form a tree.
   duration_us: Micros? = none,
   chain: List<Wait> = [],
 }
@@ -39,10 +39,12 @@ pub fn analyze(calls: [Call]) -> Analysis {
   }
 
   assembled = tree.assemble(calls) catch flaw {
+    earliest = calls.min_by(call => call.start_us) else panic("there is a call")
     return Analysis {
       status: status_with(flaw),
       flaw,
       missing_parents: tree.missing_parents(calls),
+      started_at: earliest.started_at(),
     }
   }
 
@@ -61,4 +63,27 @@ pub fn analyze(calls: [Call]) -> Analysis {
       }
     }),
   }
+}
+
+pub data Culprit { team: Name, operation: Name }
+pub Culprit is Row
+
+// The microseconds that each team's operations have on the chain.
+pub fn Analysis.delays(self) -> Map<Culprit, Int> {
+  claim result.values().sum() == @chain.sum(wait => wait.end_us - wait.start_us)
+  claim every culprit: Culprit { (result.get(culprit) else 0) == delay_of(culprit, @chain) }
+
+  var delays = Map<Culprit, Int>()
+  for wait in @chain {
+    culprit = Culprit { team: wait.team, operation: wait.operation }
+    delays.get_or_insert(culprit, 0) += wait.end_us - wait.start_us
+  }
+
+  delays
+}
+
+spec fn delay_of(culprit: Culprit, waits: [Wait]) -> Int {
+  waits
+    .filter(wait => wait.team == culprit.team and wait.operation == culprit.operation)
+    .sum(wait => wait.end_us - wait.start_us)
 }

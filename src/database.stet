@@ -1,5 +1,6 @@
 // The tables.
 import server/db
+import server/db_rules
 import server/idempotency_sql
 
 pub type Migrations {}
@@ -48,6 +49,36 @@ pub Migrations is db.Schema {
           background boolean not null,
           primary key (request_id, id),
           check (start_us between 0 and end_us))
+        """,
+    ),
+    // Each upload saves its request's analysis, so that a ranking only has to add up rows. A blame
+    // row repeats its request's start, which saves the ranking a join. A request's defaults only
+    // last from when its first upload locks it until that upload saves.
+    db.step(
+      "create_blame",
+      """
+        alter table request
+          add status text not null default 'incomplete',
+          add started_at timestamptz not null default now(),
+          add duration_us bigint,
+          add check ((status = 'complete') = (duration_us is not null));
+        create index request_by_start on request (started_at, id);
+        create table blame (
+          request_id text not null references request,
+          team text not null,
+          operation text not null,
+          started_at timestamptz not null,
+          delay_us bigint not null check (delay_us > 0),
+          primary key (request_id, team, operation));
+        create index blame_by_start on blame (started_at)
+        """,
+    ),
+    db_rules.always(
+      "blame_adds_up",
+      "request",
+      """
+        coalesce(duration_us, 0) =
+          (select coalesce(sum(delay_us), 0) from blame where request_id = request.id)
         """,
     ),
   ]

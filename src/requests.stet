@@ -3,13 +3,14 @@ import error
 import format
 import json { Json }
 import sql { Row }
-import server/db { Tx }
+import server/db { Page, Tx }
 import server/http
+import server/owned
 import server/row
 import server/verbs { Verbs }
 import ./access { Collector, Engineer }
-import ./analysis { Analysis, Status }
-import ./call { Call, Name }
+import ./analysis { Analysis, Culprit, Status }
+import ./call { Call, Micros, Name }
 
 // Each upload analyzes its whole request again, so this bounds an upload's work.
 const max_calls = 10_000
@@ -20,6 +21,7 @@ pub fn add_routes(edit router: http.Router<Text>) {
     group.change("POST /requests/:id/calls", upload, key: :ignored)
   })
 
+  router.read("GET /requests", list_requests)
   router.read("GET /requests/:id", show_request)
 }
 
@@ -46,8 +48,13 @@ fn upload(collector: Collector, edit tx: Tx, id: Name, body: Upload) -> Receipt 
     fail error.conflict("A request can have at most {max_calls} calls.", code: "too_many_calls")
   }
 
-  _ = tx.insert_all(rows, added.map(call => CallRow { request_id: id, call }))
-  Receipt { added: added.size, call_count: calls.size, status: analysis.analyze(calls).status }
+  found = analysis.analyze(calls)
+  if not added.is_empty() {
+    _ = tx.insert_all(rows, added.map(call => CallRow { request_id: id, call }))
+    save_analysis(edit tx, collector, id, found)
+  }
+
+  Receipt { added: added.size, call_count: calls.size, status: found.status }
 }
 
 // Uploads to one request take turns, so that each sees the calls of all those before it.
@@ -55,6 +62,33 @@ fn lock_request(edit tx: Tx, collector: Collector, id: Str) {
   requests = access.requests_to_write(collector)
   tx.execute("insert into {requests} (id) values ({id}) on conflict (id) do nothing")
   _ = row.required(tx.one<Text>("select id from {requests} where id = {id} for update"))
+}
+
+data BlameRow is Row { request_id: Text, culprit: Culprit, started_at: Moment, delay_us: Int }
+
+// A late call can change the whole chain, so this replaces all that was saved before.
+fn save_analysis(edit tx: Tx, collector: Collector, id: Str, found: Analysis) {
+  tx.must_change("""
+    update {access.requests_to_write(collector)}
+    set status = {found.status}, started_at = {found.started_at}, duration_us = {found.duration_us}
+    where id = {id}
+    """)
+
+  blame = access.blame_to_write(collector)
+  tx.execute("delete from {blame} where request_id = {id}")
+  _ = tx.insert_all(blame, found.delays().map((culprit, delay_us) => {
+    BlameRow { request_id: id, culprit, started_at: found.started_at, delay_us }
+  }))
+}
+
+data Filter is http.Query { status: Status? = none, min_duration_us: Micros? = none }
+data Summary is Json, Row { id: Text, status: Status, started_at: Moment, duration_us: Int? }
+
+fn list_requests(engineer: Engineer, filter: Filter, paging: owned.Wanted<100>) -> Page<Summary> {
+  var rows = access.requests(engineer)
+  if filter.status is some(status) { rows = rows.where("status = {status}") }
+  if filter.min_duration_us is some(least) { rows = rows.where("duration_us >= {least}") }
+  db.page<Summary>(rows, "started_at desc, id desc", paging.page())
 }
 
 data RequestView is Json { id: Text, call_count: Int, analysis: format.Flat<Analysis> }

@@ -1,6 +1,7 @@
 import keys
 import tasks
 import server/scenarios { Reply, TestClient }
+import server/test_db
 import ./call { timed }
 import ./main { add_account, admin, test_keys, with_server }
 
@@ -9,6 +10,12 @@ with Keys, keys.KeyChecks = test_keys()
 
 pub fn send(client: TestClient, id: Str, calls: [Call]) -> Reply {
   client.post("/requests/{id}/calls", json.object().put("calls", copy calls).finish())
+}
+
+fn saved_blame() -> Text {
+  test_db.rows("select team || '=' || delay_us from blame order by team")
+    .filter_map(cells => cells[0])
+    .join(" ")
 }
 
 test "a request is incomplete until its last parent arrives" {
@@ -77,5 +84,67 @@ test "uploads to one request at the same time take turns" {
     })
 
     expect counts.sorted() == [2, 3, 4, 5]
+    expect saved_blame() == "c0=9"
+  })
+}
+
+test "a late call replaces the blame, and a late orphan takes it away" {
+  with_server(() => {
+    _ = send(admin(), "r", [timed("play", none, 0, 90)])
+    expect saved_blame() == "play=90"
+    _ = send(admin(), "r", [timed("drm", "play", 10, 80)])
+    expect saved_blame() == "drm=70 play=20"
+    _ = send(admin(), "r", [timed("disk", "lost", 20, 30)])
+    expect saved_blame() == ""
+  })
+}
+
+test "whatever fails, an upload is saved whole or not at all, and can be sent again" {
+  set_time_limit(5m)
+  with_server(() => {
+    _ = send(admin(), "r", [timed("play", none, 0, 90)])
+    late = [timed("drm", "play", 10, 80)]
+    reply = simulate(() => send(admin(), "r", late))
+
+    is_saved = test_db.rows("select id from call").size == 2
+    expect is_saved or reply.end is not :status(200)
+    expect saved_blame() == if is_saved { "drm=70 play=20" } else { "play=90" }
+
+    expect send(admin(), "r", late).int_at("call_count") == 2
+    expect saved_blame() == "drm=70 play=20"
+  })
+}
+
+test "the database refuses blame that doesn't add up" {
+  with_server(() => {
+    _ = send(admin(), "r", [timed("play", none, 0, 90)])
+    with db.Pool = db.new_pool(), db.Db = test_db.of_scene() {
+      expect db.transaction(tx => tx.execute("update blame set delay_us = 89")) fails error.Error {
+        status: 500,
+        ..,
+      }
+    }
+
+    expect saved_blame() == "play=90"
+  })
+}
+
+test "requests are listed newest first, and by status or duration" {
+  with_server(() => {
+    _ = send(admin(), "slow", [timed("play", none, 0, 90)])
+    _ = send(admin(), "partial", [timed("drm", "play", 10, 900)])
+    _ = send(admin(), "quick", [timed("play", none, 20, 30)])
+
+    first = admin().get("/requests?limit=2")
+    expect first.text_at("items.0.id") == "quick" and first.text_at("items.1.id") == "partial"
+
+    for (query, id) in [
+      ("after={first.text_at("next")}", "slow"),
+      ("status=incomplete", "partial"),
+      ("min_duration_us=90", "slow"),
+    ] {
+      page = admin().get("/requests?{query}")
+      expect page.int_at("items.size") == 1 and page.text_at("items.0.id") == id
+    }
   })
 }
