@@ -103,4 +103,5 @@ pub fn calls_to_write(_: Collector) -> sql.Writable<Calls, sql.Everyone> { Calls
 pub type Blame {}
 Blame is tables.Shared { name = "blame" }
 
+pub fn blame(_: Engineer) -> sql.Rows<Blame> { Blame.rows().read_only() }
 pub fn blame_to_write(_: Collector) -> sql.Writable<Blame, sql.Everyone> { Blame.rows() }

@@ -11,12 +11,14 @@ import server/http
 import ./access { Role }
 import ./accounts
 import ./database
+import ./rankings
 import ./releases
 import ./requests
 
 fn add_routes(edit router: http.Router<Text>) {
   accounts.add_routes(edit router)
   requests.add_routes(edit router)
+  rankings.add_routes(edit router)
   releases.add_routes(edit router)
   router.health("/healthz", () => true)
 }

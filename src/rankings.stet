@@ -1,0 +1,106 @@
+// Each team's share of the delay across many requests.
+import error
+import format { Flat }
+import json { Json }
+import sql { Row }
+import server/db { Tx }
+import server/http
+import server/row
+import server/verbs { Verbs }
+import ./access { Engineer }
+import ./share { Share, Total, Totals }
+
+// These are queries, so that a reply's totals and its delays are from the same moment.
+pub fn add_routes(edit router: http.Router<Text>) {
+  router.query("GET /teams", rank_teams)
+  router.query("GET /teams/:team*", show_team)
+}
+
+// A request is in the window if it started at `from` or later, and before `to`.
+pub data Window { from: Moment? = none, to: Moment? = none }
+pub Window is http.Query
+
+fn Window.narrow<T: sql.Named>(self, take rows: sql.Rows<T>) -> sql.Rows<T> {
+  if @from is some(from) { rows = rows.where("started_at >= {from}") }
+  if @to is some(to) { rows = rows.where("started_at < {to}") }
+  rows
+}
+
+// The sum is text, since it may not fit in an Int.
+data TotalsRow is Row { requests: Total, excluded_requests: Total, wait_us: Text }
+
+pub fn read_totals(edit tx: Tx, engineer: Engineer, window: Window) -> Totals {
+  if window.from is some(from) and window.to is some(to) and to < from {
+    fail error.bad_request("The window ends before it starts.")
+  }
+
+  found = row.required(tx.one<TotalsRow>("""
+    select count(*) filter (where status = 'complete') as requests,
+      count(*) filter (where status <> 'complete') as excluded_requests,
+      coalesce(sum(duration_us), 0) as wait_us
+    from {window.narrow(access.requests(engineer))}
+    """))
+
+  wait_us = found.wait_us.to_int() else fail error.new(
+    422,
+    "That's too much waiting to add up. Ask for a shorter window.",
+    code: "window_too_large",
+  )
+
+  Totals { requests: found.requests, excluded_requests: found.excluded_requests, wait_us }
+}
+
+// The delay that's blamed on a team, or on one of its operations.
+pub data Delay { name: Text, delay_us: Total }
+Delay is Row
+
+// The longest is first.
+pub fn team_delays(edit tx: Tx, engineer: Engineer, window: Window) -> List<Delay> {
+  tx.all<Delay>("""
+    select team as name, sum(delay_us)::bigint as delay_us
+    from {window.narrow(access.blame(engineer))}
+    group by team order by delay_us desc, name
+    """)
+}
+
+// The longest is first.
+pub fn operation_delays(edit tx: Tx, engineer: Engineer, window: Window, team: Str) -> List<Delay> {
+  tx.all<Delay>("""
+    select operation as name, sum(delay_us)::bigint as delay_us
+    from {window.narrow(access.blame(engineer))} where team = {team}
+    group by operation order by delay_us desc, name
+    """)
+}
+
+data Ranked is Json { name: Text, share: Flat<Share> }
+
+fn ranked(totals: Totals, delays: [Delay]) -> List<Ranked> {
+  delays.map(delay => {
+    share = totals.share(delay.delay_us) else panic("a window with blame has a complete request")
+    Ranked { name: delay.name, share: Flat(share) }
+  })
+}
+
+data Ranking is Json { totals: Flat<Totals>, teams: List<Ranked> }
+
+fn rank_teams(engineer: Engineer, edit tx: Tx, window: Window) -> Ranking {
+  totals = read_totals(edit tx, engineer, window)
+  Ranking { totals: Flat(totals), teams: ranked(totals, team_delays(edit tx, engineer, window)) }
+}
+
+data TeamReport is Json { totals: Flat<Totals>, share: Share?, operations: List<Ranked> }
+
+fn show_team(
+  engineer: Engineer,
+  edit tx: Tx,
+  team: http.WithSlashes,
+  window: Window,
+) -> TeamReport {
+  totals = read_totals(edit tx, engineer, window)
+  delays = operation_delays(edit tx, engineer, window, team.text)
+  TeamReport {
+    totals: Flat(totals),
+    share: totals.share(delays.sum(delay => delay.delay_us)),
+    operations: ranked(totals, delays),
+  }
+}

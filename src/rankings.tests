@@ -1,0 +1,103 @@
+import keys
+import tasks
+import server/scenarios { Reply }
+import server/test_db
+import ./call { Call, in_background, timed }
+import ./main { admin, test_keys, with_server }
+import ./requests { send }
+
+with scenarios
+with Keys, keys.KeyChecks = test_keys()
+
+// Such as "drm=75.00 play=25.00".
+fn percents(reply: Reply, list: Str = "teams") -> Text {
+  List
+    .filled_by(reply.int_at("{list}.size"), i => {
+      "{reply.text_at("{list}.{i}.name")}={reply.json_at("{list}.{i}.percent")}"
+    })
+    .join(" ")
+}
+
+test "teams are ranked by their share of the wait, and background calls have none" {
+  with_server(() => {
+    prefetch = in_background(timed("ads", "play", 0, 100))
+    _ = send(admin(), "a", [timed("play", none, 0, 100), timed("drm", "play", 0, 50), prefetch])
+    _ = send(admin(), "b", [timed("play", none, 0, 300), timed("drm", "play", 0, 250)])
+
+    reply = admin().get("/teams")
+    expect reply.int_at("requests") == 2 and reply.int_at("wait_us") == 400
+    expect percents(reply) == "drm=75.00 play=25.00" and reply.int_at("teams.0.mean_us") == 150
+    expect admin().get("/teams/ads").json_at("share") == `{"delay_us":0,"mean_us":0,"percent":0.00}`
+  })
+}
+
+test "a request is ranked only while its calls form a tree" {
+  with_server(() => {
+    _ = send(admin(), "orphaned", [timed("play", none, 0, 100), timed("keys", "drm", 0, 100)])
+    _ = send(admin(), "two_roots", [timed("play", none, 0, 100), timed("other", none, 0, 100)])
+    nothing = `{"requests":0,"excluded_requests":2,"wait_us":0,"teams":[]}`
+    expect admin().get("/teams").body == nothing
+
+    _ = send(admin(), "orphaned", [timed("drm", "play", 0, 100)])
+    expect percents(admin().get("/teams")) == "keys=100.00"
+
+    _ = send(admin(), "orphaned", [timed("disk", "lost", 0, 1)])
+    expect admin().get("/teams").body == nothing
+  })
+}
+
+test "a team sees which of its operations caused its share" {
+  with_server(() => {
+    license = Call { ..timed("license", "play", 0, 70), team: "video/drm" }
+    key_lookup = Call { ..timed("keys", "license", 10, 30), team: "video/drm" }
+    _ = send(admin(), "r", [timed("play", none, 0, 100), license, key_lookup])
+
+    reply = admin().get("/teams/video%2Fdrm")
+    expect reply.json_at("share.percent") == "70.00"
+    expect percents(reply, "operations") == "license=50.00 keys=20.00"
+  })
+}
+
+test "a window has the requests that started in it, to the microsecond" {
+  with_server(() => {
+    for start_us in [9, 10, 19, 20] {
+      _ = send(admin(), "r{start_us}", [timed("t{start_us}", none, start_us, start_us + 100)])
+    }
+
+    (from, to) = ("1970-01-01T00:00:00.000010Z", "1970-01-01T00:00:00.000020Z")
+    expect percents(admin().get("/teams?from={from}&to={to}")) == "t10=50.00 t19=50.00"
+    expect percents(admin().get("/teams?to={from}")) == "t9=100.00"
+    expect admin().get("/teams/t9?from={from}").int_at("share.delay_us") == 0
+    expect admin().get("/teams?from={to}&to={from}").status() == 400
+    expect admin().get("/teams?from=yesterday").status() == 400
+
+    ever = admin().get("/teams?from=0000-01-01T00:00:00Z&to=9999-12-31T23:59:59Z")
+    expect ever.int_at("requests") == 4
+  })
+}
+
+test "a ranking adds up while uploads are arriving" {
+  with_server(() => {
+    _ = tasks.map_index(4, i => {
+      _ = send(admin(), "r{i}", [timed("t{i}", none, 0, 100)])
+      reply = admin().get("/teams")
+      expect reply.int_at("wait_us") == 100 * reply.int_at("teams.size")
+    })
+  })
+}
+
+test "a total that's too large for an Int is refused" {
+  with_server(() => {
+    with db.Pool = db.new_pool(), db.Db = test_db.of_scene() {
+      db.transaction(tx => {
+        tx.execute("""
+          insert into request select n, 'complete', 'epoch', 9007199254740991
+          from generate_series(1, 1025) n
+          """)
+        tx.execute("insert into blame select id, 't', 'o', started_at, duration_us from request")
+      })
+    }
+
+    expect admin().get("/teams").text_at("code") == "window_too_large"
+  })
+}
