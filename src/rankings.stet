@@ -50,13 +50,9 @@ pub fn read_totals(edit tx: Tx, engineer: Engineer, window: Window) -> Totals {
   Totals { requests: found.requests, excluded_requests: found.excluded_requests, wait_us }
 }
 
-// The delay that's blamed on a team, or on one of its operations.
-pub data Delay { name: Text, delay_us: Total }
-Delay is Row
-
 // The longest is first.
-pub fn team_delays(edit tx: Tx, engineer: Engineer, window: Window) -> List<Delay> {
-  tx.all<Delay>("""
+pub fn team_delays(edit tx: Tx, engineer: Engineer, window: Window) -> List<share.Delay> {
+  tx.all<share.Delay>("""
     select team as name, sum(delay_us)::bigint as delay_us
     from {window.narrow(access.blame(engineer))}
     group by team order by delay_us desc, name
@@ -64,8 +60,13 @@ pub fn team_delays(edit tx: Tx, engineer: Engineer, window: Window) -> List<Dela
 }
 
 // The longest is first.
-pub fn operation_delays(edit tx: Tx, engineer: Engineer, window: Window, team: Str) -> List<Delay> {
-  tx.all<Delay>("""
+pub fn operation_delays(
+  edit tx: Tx,
+  engineer: Engineer,
+  window: Window,
+  team: Str,
+) -> List<share.Delay> {
+  tx.all<share.Delay>("""
     select operation as name, sum(delay_us)::bigint as delay_us
     from {window.narrow(access.blame(engineer))} where team = {team}
     group by operation order by delay_us desc, name
@@ -74,7 +75,7 @@ pub fn operation_delays(edit tx: Tx, engineer: Engineer, window: Window, team: S
 
 data Ranked is Json { name: Text, share: Flat<Share> }
 
-fn ranked(totals: Totals, delays: [Delay]) -> List<Ranked> {
+fn ranked(totals: Totals, delays: [share.Delay]) -> List<Ranked> {
   delays.map(delay => {
     share = totals.share(delay.delay_us) else panic("a window with blame has a complete request")
     Ranked { name: delay.name, share: Flat(share) }

@@ -1,14 +1,24 @@
-// Engineers record when each release went out.
+// Engineers record when each release went out, and see how it changed the delay.
 import error
+import format { Flat }
 import json { Json }
 import sql { Row }
 import server/db { Tx }
 import server/http { Created }
+import server/owned
 import server/row_ids { Id }
 import server/verbs { Verbs }
 import ./access { Engineer, Releases }
+import ./comparison { NamedShift, Shift, Sides }
+import ./rankings { Window }
 
-pub fn add_routes(edit router: http.Router<Text>) { router.change("POST /releases", add_release) }
+pub fn add_routes(edit router: http.Router<Text>) {
+  router.change("POST /releases", add_release)
+  router.read("GET /releases", list_releases)
+  router.change("DELETE /releases/:id", delete_release)
+  router.query("GET /releases/:id/teams", compare_teams)
+  router.query("GET /releases/:id/teams/:team*", compare_operations)
+}
 
 type ReleaseName = Text where 1 <= it.size <= 200
 
@@ -24,4 +34,73 @@ fn add_release(engineer: Engineer, edit tx: Tx, new: NewRelease) -> Created<Rele
     else fail error.conflict("A release has that name already.", code: "name_taken")
 
   Created(release)
+}
+
+fn list_releases(engineer: Engineer, paging: owned.Wanted<100>) -> db.Page<Release> {
+  db.page<Release>(access.releases(engineer), "released_at desc, id desc", paging.page())
+}
+
+fn delete_release(engineer: Engineer, edit tx: Tx, id: Id<Releases>) {
+  tx.must_change("delete from {access.releases(engineer)} where id = {id}")
+}
+
+// How far to look on each side of a release, up to a year.
+type Hours = Int where 1 <= it <= 366 * 24
+data Reach is http.Query { hours: Hours = 24 }
+
+// A release, with the windows that meet at it.
+data Surroundings { release: Release, before: Window, after: Window, sides: Sides }
+
+fn look_around(edit tx: Tx, engineer: Engineer, id: Id<Releases>, reach: Reach) -> Surroundings {
+  release = error.found(tx.find<Release>(access.releases(engineer), id))
+  (at, length) = (release.released_at, 1h * reach.hours)
+  before = Window { from: at - length, to: at }
+  after = Window { from: at, to: at + length }
+  sides = Sides {
+    before: rankings.read_totals(edit tx, engineer, before),
+    after: rankings.read_totals(edit tx, engineer, after),
+  }
+
+  Surroundings { release, before, after, sides }
+}
+
+data TeamShifts is Json { release: Release, sides: Flat<Sides>, teams: List<NamedShift> }
+
+fn compare_teams(engineer: Engineer, edit tx: Tx, id: Id<Releases>, reach: Reach) -> TeamShifts {
+  around = look_around(edit tx, engineer, id, reach)
+  before = rankings.team_delays(edit tx, engineer, around.before)
+  after = rankings.team_delays(edit tx, engineer, around.after)
+  TeamShifts {
+    release: around.release,
+    sides: Flat(around.sides),
+    teams: around.sides.shifts(before, after),
+  }
+}
+
+data OperationShifts is Json {
+  release: Release,
+  sides: Flat<Sides>,
+  share: Shift,
+  operations: List<NamedShift>,
+}
+
+fn compare_operations(
+  engineer: Engineer,
+  edit tx: Tx,
+  id: Id<Releases>,
+  team: http.WithSlashes,
+  reach: Reach,
+) -> OperationShifts {
+  around = look_around(edit tx, engineer, id, reach)
+  before = rankings.operation_delays(edit tx, engineer, around.before, team.text)
+  after = rankings.operation_delays(edit tx, engineer, around.after, team.text)
+  OperationShifts {
+    release: around.release,
+    sides: Flat(around.sides),
+    share: around.sides.shift(
+      before.sum(delay => delay.delay_us),
+      after.sum(delay => delay.delay_us),
+    ),
+    operations: around.sides.shifts(before, after),
+  }
 }

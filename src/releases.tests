@@ -1,6 +1,8 @@
 import keys
 import server/scenarios
-import ./main { add_account, test_keys, with_server }
+import ./call { Micros, Name, timed }
+import ./main { add_account, admin, test_keys, with_server }
+import ./requests { send }
 
 with scenarios
 with Keys, keys.KeyChecks = test_keys()
@@ -12,5 +14,82 @@ test "an engineer records a release once" {
     expect add_account(:collector).post("/releases", body).status() == 403
     expect engineer.post("/releases", body).text_at("released_at") == "2027-03-01T12:00:00.000Z"
     expect engineer.post("/releases", body).text_at("code") == "name_taken"
+  })
+}
+
+const hour_us = 3_600_000_000
+const release_us = 48 * hour_us
+
+fn record(name: Str, at: Str = "1970-01-03T00:00:00Z") -> Int {
+  body = json.object().put("name", name).put("released_at", at).finish()
+  admin().post("/releases", body).int_at("id")
+}
+
+// The player spends 100 µs of its own, and then waits for the team.
+fn play(start_us: Micros, team: Name, delay_us: Micros) {
+  end_us = start_us + 100 + delay_us
+  calls = [timed("player", none, start_us, end_us), timed(team, "player", start_us + 100, end_us)]
+  expect send(admin(), "r{start_us}", calls).status() == 200
+}
+
+test "releases are listed newest first, and a mistaken one can be deleted" {
+  with_server(() => {
+    (newer, older) = (record("newer", "2027-01-01T00:00:00Z"), record("older"))
+    expect admin().get("/releases").int_at("items.0.id") == newer
+    expect admin().delete("/releases/{newer}").status() == 204
+    expect admin().get("/releases").int_at("items.0.id") == older
+    expect admin().get("/releases/{newer}/teams").status() == 404
+  })
+}
+
+test "a release shows how each team's delay changed, whatever the traffic" {
+  with_server(() => {
+    id = record("drm 2.0")
+    play(release_us - 2, "drm", 100)
+    play(release_us - 1, "cdn", 100)
+    play(release_us, "drm", 300)
+    _ = send(admin(), "partial", [timed("ads", "lost", release_us, release_us + 9000)])
+
+    reply = admin().get("/releases/{id}/teams")
+    expect reply.json_at("before") == `{"requests":2,"excluded_requests":0,"wait_us":400}`
+    expect reply.json_at("after") == `{"requests":1,"excluded_requests":1,"wait_us":400}`
+    expect reply.int_at("teams.size") == 3
+    for i, (name, change) in [
+      ("drm", `{"mean_us":250,"percentage_points":50.00}`),
+      ("player", `{"mean_us":0,"percentage_points":-25.00}`),
+      ("cdn", `{"mean_us":-50,"percentage_points":-25.00}`),
+    ] {
+      expect reply.text_at("teams.{i}.name") == name and reply.json_at("teams.{i}.change") == change
+
+      own = admin().get("/releases/{id}/teams/{name}")
+      expect own.json_at("share.change") == change and own.json_at("operations.0.change") == change
+    }
+  })
+}
+
+test "no change is reported until both sides have requests" {
+  with_server(() => {
+    id = record("drm 2.0")
+    play(release_us - 24 * hour_us, "drm", 100)
+    play(release_us + 24 * hour_us, "ads", 300)
+
+    day = admin().get("/releases/{id}/teams")
+    expect day.json_at("teams.0")
+      == `{"name":"drm","before":{"delay_us":100,"mean_us":100,"percent":50.00}}`
+
+    longer = admin().get("/releases/{id}/teams?hours=25")
+    expect longer.text_at("teams.0.name") == "ads"
+      and longer.int_at("teams.0.change.mean_us") == 300
+    expect admin().get("/releases/{id}/teams?hours=0").status() == 400
+  })
+}
+
+test "a release may be at either end of the calendar" {
+  with_server(() => {
+    for at in ["0000-01-01T00:00:00Z", "9999-12-31T23:59:59Z"] {
+      expect admin().get("/releases/{record(at, at)}/teams?hours=8784").json_at("teams") == "[]"
+    }
+
+    expect admin().get("/releases").int_at("items.size") == 2
   })
 }

@@ -1,5 +1,6 @@
 // The arithmetic of a ranking.
 import json { Json }
+import sql
 
 pub type Percent = Decimal(2)
 pub type Total = Int where it >= 0
@@ -50,3 +51,7 @@ spec fn is_nearest(rounded: Int, numerator: Int, denominator: Int) -> Bool {
 
 expect Totals { requests: 3, excluded_requests: 0, wait_us: 300 }.share(200)
   == Share { delay_us: 200, mean_us: 67, percent: 66.67 }
+
+// The delay that's blamed on a team, or on one of its operations.
+pub data Delay { name: Text, delay_us: Total }
+Delay is sql.Row

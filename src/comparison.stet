@@ -1,0 +1,58 @@
+// How shares of the delay differ between two windows.
+import format
+import json { Json }
+import ./share { Delay, Percent, Share, Total, Totals }
+
+// The totals on each side of a release.
+pub data Sides { before: Totals, after: Totals }
+pub Sides is Json
+
+// Positive numbers mean more delay than before.
+pub data Change { mean_us: Int, percentage_points: Percent }
+
+pub data Shift { before: Share?, after: Share?, change: Change? }
+pub Shift is Json
+
+pub fn Sides.shift(self, before_us: Total, after_us: Total) -> Shift {
+  require before_us <= @before.wait_us, after_us <= @after.wait_us
+
+  // A side with no requests is never taken for one with no delay.
+  claim (result.change is none) == (@before.requests == 0 or @after.requests == 0)
+  claim result.before == @before.share(before_us) and result.after == @after.share(after_us)
+  claim if result is Shift { before: some(before), after: some(after), change: some(change) } {
+    before.mean_us + change.mean_us == after.mean_us
+      and before.percent + change.percentage_points == after.percent
+  }
+
+  var shift = Shift {
+    before: @before.share(before_us),
+    after: @after.share(after_us),
+    change: none,
+  }
+
+  if shift.before is some(before) and shift.after is some(after) {
+    shift.change = Change {
+      mean_us: after.mean_us - before.mean_us,
+      percentage_points: after.percent - before.percent,
+    }
+  }
+
+  shift
+}
+
+pub data NamedShift { name: Text, shift: format.Flat<Shift> }
+pub NamedShift is Json
+
+// Has each name that was blamed on either side, starting with the one that slowed the most.
+pub fn Sides.shifts(self, before: [Delay], after: [Delay]) -> List<NamedShift> {
+  var delays = Map<Text, (Total, Total)>()
+  for delay in before { delays[delay.name] = (delay.delay_us, 0) }
+  for delay in after { delays.get_or_insert(delay.name, (0, 0)).1 = delay.delay_us }
+
+  delays
+    .map((name, (before_us, after_us)) => NamedShift {
+      name,
+      shift: format.Flat(@shift(before_us, after_us)),
+    })
+    .sorted_by(named => (-(named.shift.value.change?.mean_us else 0), named.name[..]))
+}
