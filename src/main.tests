@@ -39,3 +39,35 @@ test "only admins hand out tokens, and a new token ends the last one" {
     expect engineer.post("/accounts/2/token", "").status() == 401
   })
 }
+
+test "collectors only upload, engineers don't, and strangers do nothing" {
+  with_server(() => {
+    (collector, engineer) = (add_account(:collector), add_account(:engineer))
+    upload = `{"calls":[{"id":"a","team":"t","operation":"o","start_us":0,"end_us":1}]}`
+    for (client, status) in [(anonymous(), 401), (engineer, 403), (collector, 200)] {
+      expect client.post("/requests/r/calls", upload).status() == status
+    }
+
+    release = `{"name":"first","released_at":"2027-03-01T00:00:00Z"}`
+    for (client, status) in [(engineer, 201), (anonymous(), 401), (collector, 403)] {
+      expect client.post("/releases", release).status() == status
+    }
+
+    for path in [
+      "/requests", "/requests/r", "/teams", "/teams/t", "/releases", "/releases/1/teams",
+      "/releases/1/teams/t",
+    ] {
+      for (client, status) in [(anonymous(), 401), (collector, 403), (engineer, 200)] {
+        expect client.get(path).status() == status
+      }
+    }
+
+    for (client, status) in [(anonymous(), 401), (collector, 403), (engineer, 204)] {
+      expect client.delete("/releases/1").status() == status
+    }
+
+    for client in [collector, engineer] {
+      expect client.post("/accounts", `{"name":"me","role":"admin"}`).status() == 403
+    }
+  })
+}
