@@ -1,0 +1,113 @@
+#!/usr/bin/env python3
+"""Runs the built server on the largest requests that it allows, and on uploads that race."""
+import json
+import os
+import random
+import subprocess
+import time
+import urllib.error
+import urllib.request
+from concurrent.futures import ThreadPoolExecutor
+
+TOKEN = "the-admin-token-for-this-script"
+MAX_CALLS = 10_000
+
+
+def ask(path, body=None, status=200):
+    request = urllib.request.Request(
+        os.environ["URL"] + path,
+        data=None if body is None else json.dumps(body).encode(),
+        headers={"Authorization": f"Bearer {TOKEN}", "Content-Type": "application/json"},
+    )
+    began = time.monotonic()
+    try:
+        reply = urllib.request.urlopen(request, timeout=60)
+    except urllib.error.HTTPError as refusal:
+        reply = refusal
+    text = reply.read()
+    assert reply.status == status, (path, reply.status, text[:200])
+    if (seconds := time.monotonic() - began) > 0.2:
+        print(f"{path}: {seconds:.1f} s")
+    return json.loads(text)
+
+
+def wait_until_up():
+    for _ in range(300):
+        try:
+            return urllib.request.urlopen(os.environ["URL"] + "/healthz", timeout=5)
+        except OSError:
+            time.sleep(0.1)
+    raise SystemExit("the server didn't start")
+
+
+def call(number, parent, start_us, end_us, team=None):
+    """A call with the longest names, and its own team unless one is given."""
+    name = f"{number:0200}"
+    return {
+        "id": name,
+        "parent_id": None if parent is None else f"{parent:0200}",
+        "team": team or name,
+        "operation": name,
+        "start_us": start_us,
+        "end_us": end_us,
+    }
+
+
+def nested(count):
+    return [call(n, n - 1 if n else None, n, 2 * count - n) for n in range(count)]
+
+
+def in_a_row(count):
+    children = [call(n, 0, 2 * n - 1, 2 * n, "cdn") for n in range(1, count)]
+    return [call(0, None, 0, 2 * count, "cdn")] + children
+
+
+def check_chain(request_id, count):
+    found = ask(f"/requests/{request_id}")
+    chain = found["chain"]
+    assert found["duration_us"] == 2 * count and len(chain) == 2 * count - 1
+    starts, ends = [piece["start_us"] for piece in chain], [piece["end_us"] for piece in chain]
+    assert starts + [2 * count] == [0] + ends
+
+
+def try_largest_requests():
+    for request_id, calls in [("deep", nested(MAX_CALLS)), ("wide", in_a_row(MAX_CALLS))]:
+        path = f"/requests/{request_id}/calls"
+        last = calls.pop()
+        random.shuffle(calls)
+        assert ask(path, {"calls": calls})["status"] == "complete"
+        assert ask(path, {"calls": calls + [last]})["added"] == 1
+        assert ask(path, {"calls": [call(MAX_CALLS, 0, 0, 1)]}, 409)["code"] == "too_many_calls"
+        check_chain(request_id, MAX_CALLS)
+
+
+def try_racing_uploads():
+    calls = nested(200)
+    random.shuffle(calls)
+    with ThreadPoolExecutor(8) as pool:
+        receipts = pool.map(lambda one: ask("/requests/raced/calls", {"calls": [one]}), calls * 2)
+        assert sum(receipt["added"] for receipt in receipts) == 200
+    check_chain("raced", 200)
+
+
+def check_reports():
+    ranking = ask("/teams")
+    assert ranking["requests"] == 3 and ranking["wait_us"] == 4 * MAX_CALLS + 400
+    assert sum(team["delay_us"] for team in ranking["teams"]) == ranking["wait_us"]
+    assert len(ask("/teams/cdn")["operations"]) == MAX_CALLS
+
+    release = ask("/releases", {"name": "first", "released_at": "1970-01-01T00:00:00Z"}, 201)
+    assert len(ask(f"/releases/{release['id']}/teams")["teams"]) == MAX_CALLS + 1
+    assert len(ask(f"/releases/{release['id']}/teams/cdn")["operations"]) == MAX_CALLS
+
+
+random.seed(1)
+server = subprocess.Popen([os.environ["PROGRAM"]], env={**os.environ, "ADMIN_TOKEN": TOKEN})
+try:
+    wait_until_up()
+    try_largest_requests()
+    try_racing_uploads()
+    check_reports()
+finally:
+    server.terminate()
+    server.wait()
