@@ -18,3 +18,12 @@
 ## Other rules
 - Of siblings that end together, the one that started first is on the chain, and then the one whose id sorts first.
 - A call that took no time is never on the chain.
+- The root is always waited for, even if it's marked as background.
+- A request with several roots or a cycle is invalid, and is in no ranking. If it also lacks a parent, it's incomplete.
+- A stored call never changes. An upload that contradicts one gets 409, and none of that upload is saved.
+- A request has at most 10,000 calls, and an upload at most 16 MiB. The ids and names of requests, calls, teams, operations and releases have 1 to 200 bytes, and are compared exactly. A request's id has no slash.
+- A window includes its `from` and not its `to`. A request that starts at the moment of a release is after it, and a release's windows take no account of other releases.
+- Teams aren't registered. One with no blame isn't listed in a ranking, and its own page shows a share of zero, as a misspelled name's does.
+- Percentages are rounded one by one, so they may not add up to exactly 100.
+- A window whose total wait doesn't fit in 63 bits gets 422.
+- Timings are kept forever.
