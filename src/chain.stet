@@ -72,6 +72,7 @@ pub fn waiting_chain(tree: Tree) -> List<Piece> {
 
   order = last_to_end_first(nodes)
   for step, at in order {
+    // After every step, the pieces cover the whole request without overlapping.
     invariant is_divided(open, settled)
     invariant total_us(open) + total_us(settled) == root.end_us - root.start_us
     invariant every piece in open { is_right_so_far(nodes, order[..step], piece) }

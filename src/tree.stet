@@ -44,7 +44,6 @@ pub fn missing_parents(calls: [Call]) -> List<Name> {
   claim result.is_empty() == not has_orphan(calls)
 
   ids = Set.of(calls.map(call => call.id))
-  prove every id: Name { ids.has(id) == has_call(calls, id) }
 
   var missing = Set<Name>()
   for at, call in calls {
