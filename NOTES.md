@@ -25,5 +25,5 @@
 - A window includes its `from` and not its `to`. A request that starts at the moment of a release is after it, and a release's windows take no account of other releases.
 - Teams aren't registered. One with no blame isn't listed in a ranking, and its own page shows a share of zero, as a misspelled name's does.
 - Percentages are rounded one by one, so they may not add up to exactly 100.
-- A window whose total wait doesn't fit in 63 bits gets 422.
+- A window whose total wait doesn't fit in 63 bits gets 422. So does one with over 20,000 teams, or operations of one team, to rank.
 - Timings are kept forever.

@@ -8,7 +8,7 @@ import server/http
 import server/row
 import server/verbs { Verbs }
 import ./access { Engineer }
-import ./share { Share, Total, Totals }
+import ./share { Delay, Share, Total, Totals }
 
 // These are queries, so that a reply's totals and its delays are from the same moment.
 pub fn add_routes(edit router: http.Router<Text>) {
@@ -50,32 +50,43 @@ pub fn read_totals(edit tx: Tx, engineer: Engineer, window: Window) -> Totals {
   Totals { requests: found.requests, excluded_requests: found.excluded_requests, wait_us }
 }
 
-// The longest is first.
-pub fn team_delays(edit tx: Tx, engineer: Engineer, window: Window) -> List<share.Delay> {
-  tx.all<share.Delay>("""
-    select team as name, sum(delay_us)::bigint as delay_us
-    from {window.narrow(access.blame(engineer))}
-    group by team order by delay_us desc, name
-    """)
+// A collector that puts an id in each operation's name could otherwise make a reply of any size.
+const max_names = 20_000
+
+// A list that was cut short would pass off the missing names as having no delay.
+fn unless_too_many(take delays: List<Delay>) -> List<Delay> {
+  if delays.size > max_names {
+    fail error.new(
+      422,
+      "There are over {max_names} names to rank. Ask for a shorter window.",
+      code: "window_too_large",
+    )
+  }
+
+  delays
 }
 
 // The longest is first.
-pub fn operation_delays(
-  edit tx: Tx,
-  engineer: Engineer,
-  window: Window,
-  team: Str,
-) -> List<share.Delay> {
-  tx.all<share.Delay>("""
+pub fn team_delays(edit tx: Tx, engineer: Engineer, window: Window) -> List<Delay> {
+  unless_too_many(tx.all<Delay>("""
+    select team as name, sum(delay_us)::bigint as delay_us
+    from {window.narrow(access.blame(engineer))}
+    group by team order by delay_us desc, name limit {max_names + 1}
+    """))
+}
+
+// The longest is first.
+pub fn operation_delays(edit tx: Tx, engineer: Engineer, window: Window, team: Str) -> List<Delay> {
+  unless_too_many(tx.all<Delay>("""
     select operation as name, sum(delay_us)::bigint as delay_us
     from {window.narrow(access.blame(engineer))} where team = {team}
-    group by operation order by delay_us desc, name
-    """)
+    group by operation order by delay_us desc, name limit {max_names + 1}
+    """))
 }
 
 data Ranked is Json { name: Text, share: Flat<Share> }
 
-fn ranked(totals: Totals, delays: [share.Delay]) -> List<Ranked> {
+fn ranked(totals: Totals, delays: [Delay]) -> List<Ranked> {
   delays.map(delay => {
     share = totals.share(delay.delay_us) else panic("a window with blame has a complete request")
     Ranked { name: delay.name, share: Flat(share) }

@@ -16,7 +16,7 @@ import ./call { Call, Micros, Name }
 const max_calls = 10_000
 
 pub fn add_routes(edit router: http.Router<Text>) {
-  router.with(http.Options { max_body: 16 << 20, cpu: 2s }, group => {
+  router.with(http.Options { max_body: 16 << 20 }, group => {
     // A call's id already makes it safe to send again.
     group.change("POST /requests/:id/calls", upload, key: :ignored)
   })

@@ -101,6 +101,21 @@ def check_reports():
     assert len(ask(f"/releases/{release['id']}/teams/cdn")["operations"]) == MAX_CALLS
 
 
+def try_longest_ranking():
+    """The team has MAX_CALLS operations already, which is half of what a ranking may list."""
+    calls = in_a_row(MAX_CALLS)
+    for each in calls:
+        each["operation"] = "x" + each["operation"][1:]
+    ask("/requests/renamed/calls", {"calls": calls})
+    paths = ["/teams/cdn", "/releases/1/teams/cdn"]
+    for path in paths:
+        assert len(ask(path)["operations"]) == 20_000
+
+    ask("/requests/extra/calls", {"calls": [call(MAX_CALLS, None, 0, 1, "cdn")]})
+    for path in paths:
+        assert ask(path, status=422)["code"] == "window_too_large"
+
+
 random.seed(1)
 server = subprocess.Popen([os.environ["PROGRAM"]], env={**os.environ, "ADMIN_TOKEN": TOKEN})
 try:
@@ -108,6 +123,7 @@ try:
     try_largest_requests()
     try_racing_uploads()
     check_reports()
+    try_longest_ranking()
 finally:
     server.terminate()
     server.wait()
