@@ -1,6 +1,10 @@
-// A call whose team and operation are both named after its id.
+// The team and the operation are named after the id, but all three differ, so that a mix-up shows.
 pub fn timed(id: Name, parent_id: Name?, start_us: Micros, end_us: Micros) -> Call {
-  Call { id, parent_id, team: id, operation: id, start_us, end_us }
+  Call { id, parent_id, team: "{id}_team", operation: "{id}_op", start_us, end_us }
+}
+
+pub fn labeled(call: Call, team: Name, operation: Name) -> Call {
+  Call { ..copy call, team, operation }
 }
 
 pub fn in_background(call: Call) -> Call { Call { ..copy call, background: true } }

@@ -2,14 +2,14 @@ import keys
 import tasks
 import server/scenarios { Reply }
 import server/test_db
-import ./call { Call, in_background, timed }
+import ./call { in_background, labeled, timed }
 import ./main { admin, test_keys, with_server }
 import ./requests { send }
 
 with scenarios
 with Keys, keys.KeyChecks = test_keys()
 
-// Such as "drm=75.00 play=25.00".
+// Such as "drm_team=75.00 play_team=25.00".
 fn percents(reply: Reply, list: Str = "teams") -> Text {
   List
     .filled_by(reply.int_at("{list}.size"), i => {
@@ -26,8 +26,10 @@ test "teams are ranked by their share of the wait, and background calls have non
 
     reply = admin().get("/teams")
     expect reply.int_at("requests") == 2 and reply.int_at("wait_us") == 400
-    expect percents(reply) == "drm=75.00 play=25.00" and reply.int_at("teams.0.mean_us") == 150
-    expect admin().get("/teams/ads").json_at("share") == `{"delay_us":0,"mean_us":0,"percent":0.00}`
+    expect percents(reply) == "drm_team=75.00 play_team=25.00"
+      and reply.int_at("teams.0.mean_us") == 150
+    expect admin().get("/teams/ads_team").json_at("share")
+      == `{"delay_us":0,"mean_us":0,"percent":0.00}`
   })
 }
 
@@ -39,7 +41,7 @@ test "a request is ranked only while its calls form a tree" {
     expect admin().get("/teams").body == nothing
 
     _ = send(admin(), "orphaned", [timed("drm", "play", 0, 100)])
-    expect percents(admin().get("/teams")) == "keys=100.00"
+    expect percents(admin().get("/teams")) == "keys_team=100.00"
 
     _ = send(admin(), "orphaned", [timed("disk", "lost", 0, 1)])
     expect admin().get("/teams").body == nothing
@@ -48,13 +50,29 @@ test "a request is ranked only while its calls form a tree" {
 
 test "a team sees which of its operations caused its share" {
   with_server(() => {
-    license = Call { ..timed("license", "play", 0, 70), team: "video/drm" }
-    key_lookup = Call { ..timed("keys", "license", 10, 30), team: "video/drm" }
+    license = labeled(timed("a", "play", 0, 70), "video/drm", "license")
+    key_lookup = labeled(timed("b", "a", 10, 30), "video/drm", "keys")
     _ = send(admin(), "r", [timed("play", none, 0, 100), license, key_lookup])
 
     reply = admin().get("/teams/video%2Fdrm")
     expect reply.json_at("share.percent") == "70.00"
     expect percents(reply, "operations") == "license=50.00 keys=20.00"
+  })
+}
+
+test "two teams may have an operation of the same name, and a team may be named like one" {
+  with_server(() => {
+    _ = send(admin(), "r", [
+      labeled(timed("a", none, 0, 100), "fetch", "cdn"),
+      labeled(timed("b", "a", 0, 10), "cdn", "fetch"),
+      labeled(timed("c", "a", 10, 35), "drm", "fetch"),
+      labeled(timed("d", "a", 35, 40), "cdn", "fetch"),
+    ])
+
+    expect percents(admin().get("/teams")) == "fetch=60.00 drm=25.00 cdn=15.00"
+    expect percents(admin().get("/teams/cdn"), "operations") == "fetch=15.00"
+    expect percents(admin().get("/teams/drm"), "operations") == "fetch=25.00"
+    expect percents(admin().get("/teams/fetch"), "operations") == "cdn=60.00"
   })
 }
 
@@ -65,9 +83,10 @@ test "a window has the requests that started in it, to the microsecond" {
     }
 
     (from, to) = ("1970-01-01T00:00:00.000010Z", "1970-01-01T00:00:00.000020Z")
-    expect percents(admin().get("/teams?from={from}&to={to}")) == "t10=50.00 t19=50.00"
-    expect percents(admin().get("/teams?to={from}")) == "t9=100.00"
-    expect admin().get("/teams/t9?from={from}").int_at("share.delay_us") == 0
+    expect percents(admin().get("/teams?from={from}&to={to}")) == "t10_team=50.00 t19_team=50.00"
+    expect percents(admin().get("/teams?to={from}")) == "t9_team=100.00"
+    expect admin().get("/teams/t9_team?to={from}").int_at("share.delay_us") == 100
+    expect admin().get("/teams/t9_team?from={from}").int_at("share.delay_us") == 0
     expect admin().get("/teams?from={to}&to={from}").status() == 400
     expect admin().get("/teams?from=yesterday").status() == 400
 

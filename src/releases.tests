@@ -1,6 +1,6 @@
 import keys
 import server/scenarios
-import ./call { Micros, Name, timed }
+import ./call { Micros, Name, labeled, timed }
 import ./main { add_account, admin, test_keys, with_server }
 import ./requests { send }
 
@@ -25,10 +25,14 @@ fn record(name: Str, at: Str = "1970-01-03T00:00:00Z") -> Int {
   admin().post("/releases", body).int_at("id")
 }
 
-// The player spends 100 µs of its own, and then waits for the team.
+// The player spends 100 µs of its own, and then waits for the team. Both operations are "start".
 fn play(start_us: Micros, team: Name, delay_us: Micros) {
   end_us = start_us + 100 + delay_us
-  calls = [timed("player", none, start_us, end_us), timed(team, "player", start_us + 100, end_us)]
+  calls = [
+    labeled(timed("a", none, start_us, end_us), "player", "start"),
+    labeled(timed("b", "a", start_us + 100, end_us), team, "start"),
+  ]
+
   expect send(admin(), "r{start_us}", calls).status() == 200
 }
 
@@ -63,6 +67,7 @@ test "a release shows how each team's delay changed, whatever the traffic" {
 
       own = admin().get("/releases/{id}/teams/{name}")
       expect own.json_at("share.change") == change and own.json_at("operations.0.change") == change
+      expect own.int_at("operations.size") == 1 and own.text_at("operations.0.name") == "start"
     }
   })
 }

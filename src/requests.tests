@@ -13,7 +13,7 @@ pub fn send(client: TestClient, id: Str, calls: [Call]) -> Reply {
 }
 
 fn saved_blame() -> Text {
-  test_db.rows("select team || '=' || delay_us from blame order by team")
+  test_db.rows("select team || '/' || operation || '=' || delay_us from blame order by team")
     .filter_map(cells => cells[0])
     .join(" ")
 }
@@ -32,7 +32,7 @@ test "a request is incomplete until its last parent arrives" {
     whole = engineer.get("/requests/r")
     expect whole.int_at("duration_us") == 90 and whole.int_at("chain.size") == 2
     expect whole.json_at("chain.1")
-      == `{"call_id":"keys","team":"keys","operation":"keys","start_us":20,"end_us":90}`
+      == `{"call_id":"keys","team":"keys_team","operation":"keys_op","start_us":20,"end_us":90}`
   })
 }
 
@@ -84,16 +84,16 @@ test "uploads to one request at the same time take turns" {
     })
 
     expect counts.sorted() == [2, 3, 4, 5]
-    expect saved_blame() == "c0=9"
+    expect saved_blame() == "c0_team/c0_op=9"
   })
 }
 
 test "a late call replaces the blame, and a late orphan takes it away" {
   with_server(() => {
     _ = send(admin(), "r", [timed("play", none, 0, 90)])
-    expect saved_blame() == "play=90"
+    expect saved_blame() == "play_team/play_op=90"
     _ = send(admin(), "r", [timed("drm", "play", 10, 80)])
-    expect saved_blame() == "drm=70 play=20"
+    expect saved_blame() == "drm_team/drm_op=70 play_team/play_op=20"
     _ = send(admin(), "r", [timed("disk", "lost", 20, 30)])
     expect saved_blame() == ""
   })
@@ -108,10 +108,11 @@ test "whatever fails, an upload is saved whole or not at all, and can be sent ag
 
     is_saved = test_db.rows("select id from call").size == 2
     expect is_saved or reply.end is not :status(200)
-    expect saved_blame() == if is_saved { "drm=70 play=20" } else { "play=90" }
+    with_late = "drm_team/drm_op=70 play_team/play_op=20"
+    expect saved_blame() == if is_saved { with_late } else { "play_team/play_op=90" }
 
     expect send(admin(), "r", late).int_at("call_count") == 2
-    expect saved_blame() == "drm=70 play=20"
+    expect saved_blame() == with_late
   })
 }
 
@@ -125,7 +126,7 @@ test "the database refuses blame that doesn't add up" {
       }
     }
 
-    expect saved_blame() == "play=90"
+    expect saved_blame() == "play_team/play_op=90"
   })
 }
 
