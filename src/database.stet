@@ -81,5 +81,25 @@ pub Migrations is db.Schema {
           (select coalesce(sum(delay_us), 0) from blame where request_id = request.id)
         """,
     ),
+    // A ranking picks its requests and its blame separately, each by its own start, so the two have
+    // to agree. This key replaces the one on the id alone, so that an upload costs no more.
+    db.step(
+      "key_request_by_start",
+      "create unique index concurrently if not exists request_start_key on request (started_at, id)",
+    ),
+    db.step("drop_request_by_start", "drop index concurrently if exists request_by_start"),
+    db.step(
+      "blame_starts_with_request",
+      """
+        alter table blame
+          add constraint blame_starts_with_request foreign key (started_at, request_id)
+            references request (started_at, id) deferrable initially deferred not valid,
+          drop constraint blame_request_id_fkey
+        """,
+    ),
+    db.step(
+      "validate_blame_starts",
+      "alter table blame validate constraint blame_starts_with_request",
+    ),
   ]
 }

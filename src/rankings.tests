@@ -95,6 +95,23 @@ test "a window has the requests that started in it, to the microsecond" {
   })
 }
 
+test "a late root moves its request, and all of its blame, to the window that it started in" {
+  with_server(() => {
+    edge = "1970-01-01T00:00:00.000020Z"
+    nothing = `{"requests":0,"excluded_requests":0,"wait_us":0,"teams":[]}`
+
+    _ = send(admin(), "r", [timed("drm", "play", 30, 90)])
+    expect admin().get("/teams?from={edge}").int_at("excluded_requests") == 1
+    expect admin().get("/teams?to={edge}").body == nothing
+
+    _ = send(admin(), "r", [timed("play", none, 10, 110)])
+    earlier = admin().get("/teams?to={edge}")
+    expect earlier.int_at("wait_us") == 100 and earlier.int_at("excluded_requests") == 0
+    expect percents(earlier) == "drm_team=60.00 play_team=40.00"
+    expect admin().get("/teams?from={edge}").body == nothing
+  })
+}
+
 test "a ranking adds up while uploads are arriving" {
   with_server(() => {
     _ = tasks.map_index(4, i => {

@@ -72,6 +72,29 @@ test "a release shows how each team's delay changed, whatever the traffic" {
   })
 }
 
+test "a late root moves its request to the other side of a release" {
+  with_server(() => {
+    // In the second case the child's clock is behind, so it seems to start before the root.
+    for i, (child_us, root_us, from, to) in [
+      (0, -1, "after", "before"),
+      (-1, 0, "before", "after"),
+    ] {
+      day = 3 + 3 * i
+      (id, at_us) = (record("v{i}", "1970-01-0{day}T00:00:00Z"), (day - 1) * 24 * hour_us)
+
+      _ = send(admin(), "r{i}", [timed("drm", "play", at_us + child_us, at_us + 50)])
+      expect admin().get("/releases/{id}/teams").int_at("{from}.excluded_requests") == 1
+
+      _ = send(admin(), "r{i}", [timed("play", none, at_us + root_us, at_us + root_us + 100)])
+      reply = admin().get("/releases/{id}/teams")
+      expect reply.json_at(from) == `{"requests":0,"excluded_requests":0,"wait_us":0}`
+      expect reply.json_at(to) == `{"requests":1,"excluded_requests":0,"wait_us":100}`
+      expect reply.int_at("teams.size") == 2
+      for team in 0..2 { expect reply.int_at("teams.{team}.{to}.delay_us") == 50 }
+    }
+  })
+}
+
 test "no change is reported until both sides have requests" {
   with_server(() => {
     id = record("drm 2.0")

@@ -116,17 +116,30 @@ test "whatever fails, an upload is saved whole or not at all, and can be sent ag
   })
 }
 
+// Sends the database a change that no route would make.
+fn tamper(change: sql.Statement) {
+  with db.Pool = db.new_pool(), db.Db = test_db.of_scene() {
+    db.transaction(tx => tx.execute(change))
+  }
+}
+
 test "the database refuses blame that doesn't add up" {
   with_server(() => {
     _ = send(admin(), "r", [timed("play", none, 0, 90)])
-    with db.Pool = db.new_pool(), db.Db = test_db.of_scene() {
-      expect db.transaction(tx => tx.execute("update blame set delay_us = 89")) fails error.Error {
-        status: 500,
-        ..,
-      }
-    }
-
+    expect tamper("update blame set delay_us = 89") fails error.Error { status: 500, .. }
     expect saved_blame() == "play_team/play_op=90"
+  })
+}
+
+test "the database refuses blame that starts at another time than its request" {
+  with_server(() => {
+    _ = send(admin(), "r", [timed("play", none, 0, 90), timed("drm", "play", 10, 80)])
+    expect tamper(
+      "update blame set started_at = started_at + '1 us' where team = 'drm_team'"
+    ) fails error.Error { cause: :foreign_key("blame_starts_with_request"), .. }
+    expect tamper(
+      "update request set started_at = started_at - interval '1 us'"
+    ) fails error.Error { cause: :foreign_key("blame_starts_with_request"), .. }
   })
 }
 
