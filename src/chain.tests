@@ -1,4 +1,5 @@
 import ./call { Sketch, in_background, sketched, timed }
+import ./model { blamed_by_model }
 
 fn chain_of(calls: [Call]) -> Text {
   assembled = tree.assemble(calls)
@@ -58,37 +59,13 @@ test "calls may nest to any depth" {
   expect waiting_chain(tree.assemble(calls)).size == 19_999
 }
 
-// A slow model, which steps back a microsecond at a time. At each it asks whether a child has just
-// returned, and if so follows that child back to its start. It returns whom each one is blamed on.
-fn blamed_by_model(calls: [Call], caller: Call, from_us: Int) -> List<Text> {
-  var blamed = List<Text>(), now: Int = caller.end_us
-  while now > from_us {
-    returned = calls.filter(call => {
-      call.parent_id == some(caller.id)
-        and not call.background
-        and call.start_us < now
-        and call.end_us == now
-    })
-
-    earlier: List<Text> = match returned.min_by(call => (call.start_us, call.id[..])) {
-      some(child) => blamed_by_model(calls, child, max(from_us, child.start_us))
-      none => [caller.id]
-    }
-
-    now -= earlier.size
-    blamed = earlier + blamed
-  }
-
-  blamed
-}
-
 test "each microsecond is blamed as the model has it" (sketches: List<Sketch>) {
   calls = sketched(sketches)
   assembled = tree.assemble(calls)
 
-  var blamed = List<Text>()
+  var blamed = List<Call>()
   for piece in waiting_chain(assembled) {
-    for _ in piece.start_us..piece.end_us { blamed.push(assembled.nodes[piece.node].call.id) }
+    for _ in piece.start_us..piece.end_us { blamed.push(assembled.nodes[piece.node].call) }
   }
 
   expect blamed == blamed_by_model(calls, calls[0], calls[0].start_us)
