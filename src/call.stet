@@ -23,16 +23,46 @@ pub Call is Row
 pub fn Call.duration_us(self) -> Micros { @end_us - @start_us }
 
 pub fn Call.started_at(self) -> Moment {
+  claim result.micros() == @start_us
+
   Moment.checked_from_micros(@start_us) else panic("every Micros is within a Moment's range")
 }
+
+pub spec fn has_distinct_ids(calls: [Call]) -> Bool { calls.all_distinct(call => call.id) }
 
 // The uploaded call at this position has the id of another call, but not its contents.
 pub data Contradiction { position: Int }
 
+spec fn contradicts(call: Call, others: [Call]) -> Bool {
+  any other in others { other.id == call.id and other != call }
+}
+
 // Returns the uploaded calls that aren't stored yet, each once.
 pub fn unseen(stored: [Call], uploaded: [Call]) -> List<Call> {
+  // No call is lost or made up, and one that's sent twice counts once.
+  claim if succeeds {
+    (every call in uploaded { stored.has(call) or result.has(call) })
+      and every call in result { uploaded.has(call) }
+  }
+
+  claim if succeeds and has_distinct_ids(stored) { has_distinct_ids(stored + result) }
+
+  // Only a contradiction is refused, so a repeat never is.
+  claim if has_distinct_ids(stored) {
+    fails == any call in uploaded { contradicts(call, stored) or contradicts(call, uploaded) }
+  }
+
   var known = Map.of(stored, call => (call.id, call)), added = List<Call>()
   for position, call in uploaded {
+    invariant every id, earlier in known {
+      earlier.id == id and (stored.has(earlier) or added.has(earlier))
+    }
+
+    invariant every earlier in stored { known.has(earlier.id) }
+    invariant every earlier in added { known.has(earlier.id) and uploaded.has(earlier) }
+    invariant every earlier in uploaded[..position] { stored.has(earlier) or added.has(earlier) }
+    invariant if has_distinct_ids(stored) { has_distinct_ids(stored + added) }
+
     if known.get(call.id) is some(earlier) {
       if earlier != call { fail Contradiction { position } }
     } else {
