@@ -30,6 +30,7 @@ pub Analysis is Json
 
 pub fn analyze(calls: [Call]) -> Analysis {
   require not calls.is_empty()
+  claim (result.status == :complete) == tree.is_sound(calls)
   claim (result.status == :incomplete) == tree.has_orphan(calls)
   claim if result.status == :complete {
     result.duration_us is some(duration_us)

@@ -30,6 +30,16 @@ pub fn Call.started_at(self) -> Moment {
 
 pub spec fn has_distinct_ids(calls: [Call]) -> Bool { calls.all_distinct(call => call.id) }
 
+pub fn ids_differ(calls: [Call]) -> Bool {
+  claim result == has_distinct_ids(calls)
+
+  Map.of(calls, call => (call.id[..], ())).size == calls.size
+}
+
+pub spec fn are_same_calls(a: [Call], b: [Call]) -> Bool {
+  (every call in a { b.has(call) }) and every call in b { a.has(call) }
+}
+
 // The uploaded call at this position has the id of another call, but not its contents.
 pub data Contradiction { position: Int }
 

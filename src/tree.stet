@@ -1,6 +1,8 @@
 // Puts a request's calls, which arrive in any order, into a tree.
 import json { Json }
-import ./call { Call, Name }
+import ./call { Call, Name, are_same_calls, has_distinct_ids, ids_differ }
+
+part proofs/tree
 
 // `parent` is a position in the tree's nodes.
 pub data Node { call: Call, parent: Size? }
@@ -9,6 +11,9 @@ pub data Node { call: Call, parent: Size? }
 // start and then their id, which is how the waiting chain breaks ties.
 pub type Tree { pub readonly nodes: List<Node> }
   claim is_top_down(@nodes)
+  claim has_distinct_ids(calls_in(@nodes))
+
+pub spec fn calls_in(nodes: [Node]) -> [Call] { nodes.map(node => node.call) }
 
 pub spec fn is_top_down(nodes: [Node]) -> Bool {
   nodes.size > 0
@@ -39,6 +44,23 @@ pub spec fn has_orphan(calls: [Call]) -> Bool {
   any call in calls { is_orphan(call, calls) }
 }
 
+pub spec fn has_several_roots(calls: [Call]) -> Bool {
+  calls.count(call => call.parent_id is none) > 1
+}
+
+// Going from `call` to its parent, and so on, comes to a root in at most `steps` steps.
+spec fn leads_to_root(calls: [Call], call: Call, steps: Int) -> Bool {
+  decreases steps
+
+  id = call.parent_id else return true
+  steps > 0 and any parent in calls { parent.id == id and leads_to_root(calls, parent, steps - 1) }
+}
+
+// A path that's longer than the number of calls has to go around a cycle.
+pub spec fn is_sound(calls: [Call]) -> Bool {
+  not has_several_roots(calls) and every call in calls { leads_to_root(calls, call, calls.size) }
+}
+
 // The ids that some call names as its parent and no call has, in order.
 pub fn missing_parents(calls: [Call]) -> List<Name> {
   claim result.is_empty() == not has_orphan(calls)
@@ -55,36 +77,90 @@ pub fn missing_parents(calls: [Call]) -> List<Name> {
   missing.keys().sorted()
 }
 
-// The calls' ids have to differ, as the database's key sees to.
+// The calls' ids have to differ, as the database's key and `call.unseen` see to.
 pub fn assemble(calls: [Call]) -> Tree {
-  require not calls.is_empty()
+  require not calls.is_empty(), ids_differ(calls)
+  claim succeeds == is_sound(calls)
+  claim if succeeds { are_same_calls(calls_in(result.nodes), calls) }
   claim (fails Flaw.missing_parent) == has_orphan(calls)
+  claim (fails Flaw.several_roots) == (has_several_roots(calls) and not has_orphan(calls))
 
   if not missing_parents(calls).is_empty() { fail Flaw.missing_parent }
 
-  var unplaced =
-    calls.sorted_by(call => (call.start_us, call.id[..])).group_by(call => call.parent_id)
+  var unplaced = by_parent(calls)
 
   // If every call has a parent, then following parents never ends.
-  roots = unplaced.swap_remove(none) else fail Flaw.cycle
+  roots = unplaced.swap_remove(none) else {
+    proof none_leads_out(calls, [], calls[0], calls.size)
+    fail Flaw.cycle
+  }
+
   [root] = roots else fail Flaw.several_roots
 
   var nodes: List<Node> = [Node { call: root, parent: none }], parent: Size = 0
   while parent < nodes.size {
     invariant is_top_down(nodes)
-    invariant every parent_id, children in unplaced {
-      every child in children { child.parent_id == parent_id }
+    invariant has_distinct_ids(calls_in(nodes))
+    invariant parent <= nodes.size
+    invariant every parent_id, children in unplaced { are_children(children, parent_id, calls) }
+    invariant every node in nodes {
+      calls.has(node.call) and not unplaced.has(node.call.parent_id)
     }
 
+    invariant every call in calls { unplaced.has(call.parent_id) or calls_in(nodes).has(call) }
+    invariant every node in nodes[..parent] { not unplaced.has(some(node.call.id)) }
+
     if unplaced.swap_remove(some(nodes[parent].call.id)) is some(children) {
+      spec placed = calls_in(nodes)
+      prove every child in children {
+        every other in placed { other.id != child.id }
+      }
+
       nodes.append(children.map(call => Node { call, parent }))
+      prove calls_in(nodes) == placed + children
     }
 
     parent += 1
   }
 
   // These have parents, but don't lead to the root.
-  if not unplaced.is_empty() { fail Flaw.cycle }
+  if not unplaced.is_empty() {
+    proof none_leads_out(calls, calls_in(nodes), unplaced.entry_list()[0].value[0], calls.size)
+    fail Flaw.cycle
+  }
 
+  proof all_lead_to_root(calls, nodes)
   Tree { nodes }
+}
+
+spec fn are_children(children: [Call], parent_id: Name?, calls: [Call]) -> Bool {
+  children.size > 0
+    and has_distinct_ids(children)
+    and (every child in children { child.parent_id == parent_id and calls.has(child) })
+    and every call in calls {
+      if call.parent_id == parent_id { children.has(call) }
+    }
+}
+
+fn by_parent(calls: [Call]) -> Map<Name?, List<Call>> {
+  proved require has_distinct_ids(calls)
+  claim every call in calls { result.has(call.parent_id) }
+  claim every parent_id, children in result { are_children(children, parent_id, calls) }
+  claim (result.get(none)?.size else 0) == calls.count(call => call.parent_id is none)
+
+  sorted = calls.sorted_by(call => (call.start_us, call.id[..]))
+  prove has_distinct_ids(sorted)
+  prove are_same_calls(sorted, calls)
+  groups = sorted.group_by(call => call.parent_id)
+  prove every parent_id, children in groups { are_children(children, parent_id, calls) } by {
+    prove children == sorted.filter(call => call.parent_id == parent_id)
+    prove children.size > 0
+    prove has_distinct_ids(children)
+    prove every child in children { child.parent_id == parent_id and calls.has(child) }
+    prove every call in calls {
+      if call.parent_id == parent_id { children.has(call) }
+    }
+  }
+
+  groups
 }
