@@ -1,6 +1,9 @@
 // Finds the chain of calls that a viewer was waiting for.
+import ./blame { is_to_blame, waited_for }
 import ./call { Call, Micros }
-import ./tree { Node, Tree }
+import ./tree { Node, Tree, calls_in }
+
+part proofs/chain
 
 // A stretch of the wait, which is blamed on the call at position `node` in the tree.
 pub data Piece { node: Size, start_us: Micros, end_us: Micros }
@@ -50,6 +53,12 @@ spec fn hides_wait(piece: Piece, child: Node) -> Bool {
     and piece.start_us < child.call.end_us <= piece.end_us
 }
 
+pub spec fn follows_rule(nodes: [Node], piece: Piece) -> Bool {
+  piece.node < nodes.size and every time_us in piece.start_us..piece.end_us {
+    is_to_blame(calls_in(nodes), nodes[piece.node].call, time_us)
+  }
+}
+
 // ## The walk
 
 // Returns the pieces in order of time. The whole wait starts as the root's. The walk then meets the
@@ -62,6 +71,8 @@ pub fn waiting_chain(tree: Tree) -> List<Piece> {
   claim every piece in result {
     every child in tree.nodes { not hides_wait(piece, child) }
   }
+
+  claim every piece in result { follows_rule(tree.nodes, piece) }
 
   (nodes, root) = (tree.nodes[..], tree.root())
   if root.duration_us() == 0 { return [] }
@@ -77,6 +88,8 @@ pub fn waiting_chain(tree: Tree) -> List<Piece> {
     invariant total_us(open) + total_us(settled) == root.end_us - root.start_us
     invariant every piece in open { is_right_so_far(nodes, order[..step], piece) }
     invariant every piece in settled { is_right_so_far(nodes, order[..step], piece) }
+    invariant every piece in open { is_on_track(nodes, piece) }
+    invariant every piece in settled { is_on_track(nodes, piece) }
     invariant if step < order.size {
       every piece in settled { nodes[order[step]].call.end_us <= piece.start_us }
     }
@@ -84,11 +97,25 @@ pub fn waiting_chain(tree: Tree) -> List<Piece> {
     node = nodes[at]
     settle_from(node.call.end_us, edit open, edit settled)
     if open.last() is some(last) and was_waiting_for(last, node) {
+      prove every other in 0..nodes.size {
+        if nodes[other].call.end_us > node.call.end_us
+            or (nodes[other].call.end_us == node.call.end_us and other < at) {
+          order[..step].has(other)
+        }
+      }
+
+      proof was_waited_for(tree, last, at)
+      proof split_stays_on_track(tree, last, at)
       split_last(edit open, at, node.call)
     }
   }
 
   settle_from(0, edit open, edit settled)
+  prove every piece in settled {
+    every child in nodes { not hides_wait(piece, child) }
+  }
+
+  prove every piece in settled { follows_rule(nodes, piece) } by { ends_up_right(tree, piece) }
   settled.reverse()
   settled
 }

@@ -1,5 +1,6 @@
 // Puts a request's calls, which arrive in any order, into a tree.
 import json { Json }
+import ./blame { wins_tie }
 import ./call { Call, Name, are_same_calls, has_distinct_ids, ids_differ }
 
 part proofs/tree
@@ -12,6 +13,7 @@ pub data Node { call: Call, parent: Size? }
 pub type Tree { pub readonly nodes: List<Node> }
   claim is_top_down(@nodes)
   claim has_distinct_ids(calls_in(@nodes))
+  claim are_siblings_in_order(@nodes)
 
 pub spec fn calls_in(nodes: [Node]) -> [Call] { nodes.map(node => node.call) }
 
@@ -24,6 +26,22 @@ pub spec fn is_top_down(nodes: [Node]) -> Bool {
         and parent < at
         and nodes[at].call.parent_id == some(nodes[parent].call.id)
     }
+}
+
+pub spec fn are_siblings_in_order(nodes: [Node]) -> Bool {
+  every later in 0..nodes.size {
+    every earlier in 0..later {
+      if nodes[earlier].call.parent_id == nodes[later].call.parent_id {
+        wins_tie(nodes[earlier].call, nodes[later].call)
+      }
+    }
+  }
+}
+
+spec fn is_in_order(calls: [Call]) -> Bool {
+  every later in 0..calls.size {
+    every earlier in 0..later { wins_tie(calls[earlier], calls[later]) }
+  }
 }
 
 pub fn Tree.root(self) -> read Call { @nodes[0].call }
@@ -101,6 +119,7 @@ pub fn assemble(calls: [Call]) -> Tree {
   while parent < nodes.size {
     invariant is_top_down(nodes)
     invariant has_distinct_ids(calls_in(nodes))
+    invariant are_siblings_in_order(nodes)
     invariant parent <= nodes.size
     invariant every parent_id, children in unplaced { are_children(children, parent_id, calls) }
     invariant every node in nodes {
@@ -136,6 +155,7 @@ pub fn assemble(calls: [Call]) -> Tree {
 spec fn are_children(children: [Call], parent_id: Name?, calls: [Call]) -> Bool {
   children.size > 0
     and has_distinct_ids(children)
+    and is_in_order(children)
     and (every child in children { child.parent_id == parent_id and calls.has(child) })
     and every call in calls {
       if call.parent_id == parent_id { children.has(call) }
@@ -150,12 +170,14 @@ fn by_parent(calls: [Call]) -> Map<Name?, List<Call>> {
 
   sorted = calls.sorted_by(call => (call.start_us, call.id[..]))
   prove has_distinct_ids(sorted)
+  prove is_in_order(sorted)
   prove are_same_calls(sorted, calls)
   groups = sorted.group_by(call => call.parent_id)
   prove every parent_id, children in groups { are_children(children, parent_id, calls) } by {
     prove children == sorted.filter(call => call.parent_id == parent_id)
     prove children.size > 0
     prove has_distinct_ids(children)
+    prove is_in_order(children)
     prove every child in children { child.parent_id == parent_id and calls.has(child) }
     prove every call in calls {
       if call.parent_id == parent_id { children.has(call) }
