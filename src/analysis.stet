@@ -1,9 +1,12 @@
 // What a request's calls show.
 import json { Json }
 import sql { Row }
-import ./call { Call, Micros, Name }
-import ./chain
-import ./tree { Flaw, Tree }
+import ./blame
+import ./call { Call, Micros, Name, has_distinct_ids }
+import ./chain { Piece }
+import ./tree { Flaw, Tree, calls_in }
+
+part proofs/analysis
 
 pub type Status = complete | incomplete | invalid
 pub Status is Json
@@ -28,6 +31,35 @@ pub data Analysis {
 
 pub Analysis is Json
 
+spec fn is_label_of(wait: Wait, call: Call) -> Bool {
+  wait.call_id == call.id and wait.team == call.team and wait.operation == call.operation
+}
+
+spec fn is_in_sequence(waits: [Wait]) -> Bool {
+  every later in 0..waits.size {
+    every earlier in 0..later { waits[earlier].end_us <= waits[later].start_us }
+  }
+}
+
+// The request's start and duration are this call's, and its chain lies within them.
+spec fn Analysis.spans(self, root: Call) -> Bool {
+  @started_at.micros() == root.start_us
+    and (@duration_us is some(duration_us) and duration_us == root.end_us - root.start_us)
+    and every wait in @chain { root.start_us <= wait.start_us < wait.end_us <= root.end_us }
+}
+
+// The wait names one of the calls, which was to blame all through it.
+spec fn is_deserved(wait: Wait, calls: [Call]) -> Bool {
+  wait.start_us < wait.end_us and any call in calls {
+    is_label_of(wait, call)
+      and every time_us in wait.start_us..wait.end_us { blame.is_to_blame(calls, call, time_us) }
+  }
+}
+
+spec fn is_named(call: Call, waits: [Wait]) -> Bool {
+  any wait in waits { wait.call_id == call.id }
+}
+
 pub fn analyze(calls: [Call]) -> Analysis {
   require not calls.is_empty()
   claim (result.status == :complete) == tree.is_sound(calls)
@@ -37,6 +69,31 @@ pub fn analyze(calls: [Call]) -> Analysis {
       and duration_us == result.chain.sum(wait => wait.end_us - wait.start_us)
   } else {
     result.duration_us is none and result.chain.is_empty()
+  }
+
+  claim if result.status == :complete {
+    any root in calls { root.parent_id is none and result.spans(root) }
+  }
+
+  claim is_in_sequence(result.chain)
+  claim every wait in result.chain { is_deserved(wait, calls) }
+
+  // Whatever the rule says, nobody is blamed for background work, or for a slow call that ran
+  // beside the one that was waited for.
+  claim every call in calls {
+    if blame.is_in_background(calls, call, calls.size) { not is_named(call, result.chain) }
+  } by {
+    spares_background(result.chain, calls)
+  }
+
+  claim every a in calls {
+    every b in calls {
+      if blame.ran_side_by_side(a, b) {
+        not (is_named(a, result.chain) and is_named(b, result.chain))
+      }
+    }
+  } by {
+    spares_siblings(result.chain, calls)
   }
 
   assembled = tree.assemble(calls) catch flaw {
@@ -49,20 +106,34 @@ pub fn analyze(calls: [Call]) -> Analysis {
     }
   }
 
+  pieces = chain.waiting_chain(assembled)
+  prove every piece in pieces {
+    is_deserved(labeled(piece, assembled.nodes[piece.node].call), calls)
+  } by {
+    spec call = assembled.nodes[piece.node].call
+    prove calls.has(call)
+    prove every time_us in piece.start_us..piece.end_us {
+      blame.is_to_blame(calls, call, time_us)
+    } by {
+      blame.order_is_ignored(calls_in(assembled.nodes), calls, call, time_us)
+    }
+  }
+
   Analysis {
     status: :complete,
     started_at: assembled.root().started_at(),
     duration_us: assembled.root().duration_us(),
-    chain: chain.waiting_chain(assembled).map(piece => {
-      call = assembled.nodes[piece.node].call
-      Wait {
-        call_id: call.id,
-        team: call.team,
-        operation: call.operation,
-        start_us: piece.start_us,
-        end_us: piece.end_us,
-      }
-    }),
+    chain: pieces.map(piece => labeled(piece, assembled.nodes[piece.node].call)),
+  }
+}
+
+fn labeled(piece: Piece, call: Call) -> Wait {
+  Wait {
+    call_id: call.id,
+    team: call.team,
+    operation: call.operation,
+    start_us: piece.start_us,
+    end_us: piece.end_us,
   }
 }
 
