@@ -2,7 +2,7 @@
 import json { Json }
 import sql { Row }
 import ./blame
-import ./call { Call, Micros, Name, has_distinct_ids }
+import ./call { Call, Micros, Name, are_same_calls, has_distinct_ids }
 import ./chain { Piece }
 import ./tree { Flaw, Tree, calls_in }
 
@@ -134,6 +134,22 @@ fn labeled(piece: Piece, call: Call) -> Wait {
     operation: call.operation,
     start_us: piece.start_us,
     end_us: piece.end_us,
+  }
+}
+
+// However the calls are ordered, a microsecond is never blamed on two different ones.
+pub proof fn order_is_ignored(a: [Call], b: [Call], of_a: Wait, of_b: Wait, time_us: Int) {
+  require a.size > 0, b.size > 0, has_distinct_ids(a), has_distinct_ids(b), are_same_calls(a, b)
+  require analyze(a).chain.has(of_a), of_a.start_us <= time_us < of_a.end_us
+  require analyze(b).chain.has(of_b), of_b.start_us <= time_us < of_b.end_us
+  claim of_a.call_id == of_b.call_id and of_a.team == of_b.team and of_a.operation == of_b.operation
+
+  if a.first_where(call => call.id == of_a.call_id) is some(in_a)
+      and b.first_where(call => call.id == of_b.call_id) is some(in_b) {
+    named_is_to_blame(of_a, a, in_a, time_us)
+    named_is_to_blame(of_b, b, in_b, time_us)
+    blame.order_is_ignored(a, b, in_b, time_us)
+    blame.only_one_is_to_blame(a, in_a, in_b, time_us)
   }
 }
 

@@ -1,6 +1,7 @@
 // Who is to blame for each microsecond of a request. This is the rule that the walk in chain.stet
 // is proved to follow. It never runs, and it takes the calls as they were uploaded, in any order.
 import ./call { Call, are_same_calls, has_distinct_ids }
+import ./tree { has_several_roots }
 
 part proofs/blame
 
@@ -94,6 +95,16 @@ pub proof fn only_one_sibling_holds_up(calls: [Call], a: Call, a_us: Int, b: Cal
   require has_distinct_ids(calls), calls.has(a), calls.has(b), ran_side_by_side(a, b)
   claim not (holds_up_viewer(calls, a, a_us, calls.size)
     and holds_up_viewer(calls, b, b_us, calls.size))
+}
+
+// The rule leaves no choice.
+pub proof fn only_one_is_to_blame(calls: [Call], a: Call, b: Call, time_us: Int) {
+  require has_distinct_ids(calls), not has_several_roots(calls), calls.has(a), calls.has(b)
+  require is_to_blame(calls, a, time_us), is_to_blame(calls, b, time_us)
+  claim a == b
+
+  holder_is_above(calls, b, a, time_us, calls.size)
+  step_down(calls, b, a, time_us, calls.size)
 }
 
 // The order in which the calls are listed makes no difference to who is to blame.

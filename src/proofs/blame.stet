@@ -39,3 +39,69 @@ proof fn same_holdup(a: [Call], b: [Call], call: Call, time_us: Int, steps: Int)
     }
   }
 }
+
+// At that time `top` was waiting for `call`, through at most `steps` calls, or is that call.
+spec fn is_above(calls: [Call], top: Call, call: Call, time_us: Int, steps: Int) -> Bool {
+  decreases steps
+
+  if top == call { return true }
+  steps > 0 and is_running(call, time_us) and any parent in calls {
+    waited_for(calls, parent, call) and is_above(calls, top, parent, time_us, steps - 1)
+  }
+}
+
+// The path from `top` down to another call goes through one of its children.
+proof fn step_down(calls: [Call], top: Call, call: Call, time_us: Int, steps: Int) {
+  require calls.has(call), is_above(calls, top, call, time_us, steps)
+  claim top == call or any child in calls {
+    waited_for(calls, top, child)
+      and is_running(child, time_us)
+      and is_above(calls, child, call, time_us, steps)
+  }
+
+  decreases steps
+
+  if top != call
+      and calls.first_where(
+        parent => waited_for(calls, parent, call)
+          and is_above(calls, top, parent, time_us, steps - 1)
+      ) is some(parent) {
+    step_down(calls, top, parent, time_us, steps - 1)
+  }
+}
+
+proof fn root_is_above(calls: [Call], root: Call, call: Call, time_us: Int, steps: Int) {
+  require not has_several_roots(calls), calls.has(root), root.parent_id is none
+  require calls.has(call), holds_up_viewer(calls, call, time_us, steps)
+  claim is_above(calls, root, call, time_us, steps)
+  decreases steps
+
+  if call.parent_id is not none
+      and calls.first_where(
+        parent => waited_for(calls, parent, call)
+          and holds_up_viewer(calls, parent, time_us, steps - 1)
+      ) is some(parent) {
+    root_is_above(calls, root, parent, time_us, steps - 1)
+  }
+}
+
+// Every call that holds up the viewer is on the path from the root to the one that's to blame.
+proof fn holder_is_above(calls: [Call], holder: Call, blamed: Call, time_us: Int, steps: Int) {
+  require has_distinct_ids(calls),
+    not has_several_roots(calls),
+    calls.has(holder),
+    calls.has(blamed)
+  require holds_up_viewer(calls, holder, time_us, steps), is_to_blame(calls, blamed, time_us)
+  claim is_above(calls, holder, blamed, time_us, calls.size)
+  decreases steps
+
+  if holder.parent_id is none {
+    root_is_above(calls, holder, blamed, time_us, calls.size)
+  } else if calls.first_where(
+    parent => waited_for(calls, parent, holder)
+      and holds_up_viewer(calls, parent, time_us, steps - 1)
+  ) is some(parent) {
+    holder_is_above(calls, parent, blamed, time_us, steps - 1)
+    step_down(calls, parent, blamed, time_us, calls.size)
+  }
+}
