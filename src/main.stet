@@ -10,10 +10,30 @@ import server/db { Db, Tx }
 import server/http
 import ./access { Role }
 import ./accounts
+import ./analysis
 import ./database
 import ./rankings
 import ./releases
 import ./requests
+
+// In one transaction, an upload locks its request, reads its calls, and saves the analysis of those
+// and the ones that it adds. Otherwise what's ranked could leave out another upload's calls.
+claim before requests.stored_calls(_, _, id) inside db.change {
+  requests.lock_request(_, _, id) returned _
+}
+
+claim before requests.save(_, _, id, added, found) inside db.change {
+  any requests.stored_calls(_, _, read_id) returned stored {
+    read_id == id and any analysis.analyze(calls) returned analyzed {
+      calls == stored + added and analyzed == found
+    }
+  }
+}
+
+// Nothing else can write timings.
+claim never uses access.requests_to_write except [requests.lock_request, requests.save]
+claim never uses access.calls_to_write except [requests.stored_calls, requests.save]
+claim never uses access.blame_to_write except [requests.save]
 
 fn add_routes(edit router: http.Router<Text>) {
   accounts.add_routes(edit router)

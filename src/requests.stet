@@ -34,8 +34,7 @@ data CallRow is Row { request_id: Text, call: Call }
 fn upload(collector: Collector, edit tx: Tx, id: Name, body: Upload) -> Receipt {
   lock_request(edit tx, collector, id)
 
-  rows = access.calls_to_write(collector)
-  stored = tx.all<Call>("select * from {rows} where request_id = {id}")
+  stored = stored_calls(edit tx, collector, id)
   added = call.unseen(stored, body.calls) catch e {
     fail error.conflict(
       "calls[{e.position}] differs from an earlier call with its id.",
@@ -49,10 +48,7 @@ fn upload(collector: Collector, edit tx: Tx, id: Name, body: Upload) -> Receipt 
   }
 
   found = analysis.analyze(calls)
-  if not added.is_empty() {
-    _ = tx.insert_all(rows, added.map(call => CallRow { request_id: id, call }))
-    save_analysis(edit tx, collector, id, found)
-  }
+  if not added.is_empty() { save(edit tx, collector, id, added, found) }
 
   Receipt { added: added.size, call_count: calls.size, status: found.status }
 }
@@ -64,10 +60,17 @@ fn lock_request(edit tx: Tx, collector: Collector, id: Str) {
   _ = row.required(tx.one<Text>("select id from {requests} where id = {id} for update"))
 }
 
+fn stored_calls(edit tx: Tx, collector: Collector, id: Str) -> List<Call> {
+  tx.all<Call>("select * from {access.calls_to_write(collector)} where request_id = {id}")
+}
+
 data BlameRow is Row { request_id: Text, culprit: Culprit, started_at: Moment, delay_us: Int }
 
-// A late call can change the whole chain, so this replaces all that was saved before.
-fn save_analysis(edit tx: Tx, collector: Collector, id: Str, found: Analysis) {
+// A late call can change the whole chain, so `found` replaces the analysis that was saved before.
+fn save(edit tx: Tx, collector: Collector, id: Str, added: [Call], found: Analysis) {
+  rows = added.map(call => CallRow { request_id: id, call })
+  _ = tx.insert_all(access.calls_to_write(collector), rows)
+
   tx.must_change("""
     update {access.requests_to_write(collector)}
     set status = {found.status}, started_at = {found.started_at}, duration_us = {found.duration_us}
