@@ -2,6 +2,7 @@
 // and clock. Each module's scenes are in its own tests.
 import json
 import keys { FakeKeys }
+import server/access_test { Customer }
 import server/db { Schema }
 import server/scenarios { TestClient, anonymous, as_user }
 import server/test_db
@@ -70,4 +71,39 @@ test "collectors only upload, engineers don't, and strangers do nothing" {
       expect client.post("/accounts", `{"name":"me","role":"admin"}`).status() == 403
     }
   })
+}
+
+// The roles' routes are listed as exceptions, so a route that's added later is refused by default.
+fn set_up_roles(name: Str) -> Customer {
+  (collector, engineer) = (add_account(:collector), add_account(:engineer))
+  call = json.object()
+    .put("id", name)
+    .put("team", name)
+    .put("operation", name)
+    .put("start_us", 0)
+    .put("end_us", 9)
+  expect collector.post("/requests/{name}/calls", "\{\"calls\":[{call.finish()}]\}").status() == 200
+
+  release = json.object().put("name", name).put("released_at", "1970-01-01T00:00:00Z").finish()
+  expect engineer.post("/releases", release).status() == 201
+
+  Customer {
+    people: [admin(), engineer, collector],
+    refused: [
+      (collector, "/* except /requests/:id/calls /healthz"),
+      (engineer, "POST PUT PATCH DELETE /* except /releases/*"),
+    ],
+    never_changes: [
+      ([engineer], "select * from call"),
+      ([engineer], "select * from request"),
+      ([engineer], "select * from blame"),
+      ([collector], "select * from release"),
+      ([engineer, collector], "select id, name, role from account"),
+    ],
+  }
+}
+
+test "no route lets a role do more than it may" {
+  set_time_limit(5m)
+  access_test.run(with_server, set_up_roles, [:shared("/*")], read_rows: test_db.rows)
 }
