@@ -43,11 +43,43 @@ pub fn Sides.shift(self, before_us: Total, after_us: Total) -> Shift {
 pub data NamedShift { name: Text, shift: format.Flat<Shift> }
 pub NamedShift is Json
 
+// A name that isn't listed has no delay.
+spec fn is_delay_of(name: Text, delays: [Delay], delay_us: Total) -> Bool {
+  (any delay in delays { delay.name == name and delay.delay_us == delay_us })
+    or (delay_us == 0 and every delay in delays { delay.name != name })
+}
+
 // Has each name that was blamed on either side, starting with the one that slowed the most.
 pub fn Sides.shifts(self, before: [Delay], after: [Delay]) -> List<NamedShift> {
+  claim every delay in before + after {
+    any named in result { named.name == delay.name }
+  }
+
+  claim result.all_distinct(named => named.name)
+  claim every named in result {
+    (if named.shift.value.before is some(share) { is_delay_of(named.name, before, share.delay_us) })
+      and if named.shift.value.after is some(share) {
+        is_delay_of(named.name, after, share.delay_us)
+      }
+  }
+
   var delays = Map<Text, (Total, Total)>()
-  for delay in before { delays[delay.name] = (delay.delay_us, 0) }
-  for delay in after { delays.get_or_insert(delay.name, (0, 0)).1 = delay.delay_us }
+  for at, delay in before {
+    invariant every earlier in before[..at] { delays.has(earlier.name) }
+    invariant every name, pair in delays { is_delay_of(name, before, pair.0) and pair.1 == 0 }
+
+    delays[delay.name] = (delay.delay_us, 0)
+  }
+
+  for at, delay in after {
+    invariant every earlier in before { delays.has(earlier.name) }
+    invariant every earlier in after[..at] { delays.has(earlier.name) }
+    invariant every name, pair in delays {
+      is_delay_of(name, before, pair.0) and is_delay_of(name, after[..at], pair.1)
+    }
+
+    delays.get_or_insert(delay.name, (0, 0)).1 = delay.delay_us
+  }
 
   delays
     .map((name, (before_us, after_us)) => NamedShift {
