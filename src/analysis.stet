@@ -146,6 +146,7 @@ pub proof fn order_is_ignored(a: [Call], b: [Call], of_a: Wait, of_b: Wait, time
 
   if a.first_where(call => call.id == of_a.call_id) is some(in_a)
       and b.first_where(call => call.id == of_b.call_id) is some(in_b) {
+    // Each wait names the call that's to blame, and in either order there's only one.
     named_is_to_blame(of_a, a, in_a, time_us)
     named_is_to_blame(of_b, b, in_b, time_us)
     blame.order_is_ignored(a, b, in_b, time_us)

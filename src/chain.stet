@@ -97,15 +97,7 @@ pub fn waiting_chain(tree: Tree) -> List<Piece> {
     node = nodes[at]
     settle_from(node.call.end_us, edit open, edit settled)
     if open.last() is some(last) and was_waiting_for(last, node) {
-      prove every other in 0..nodes.size {
-        if nodes[other].call.end_us > node.call.end_us
-            or (nodes[other].call.end_us == node.call.end_us and other < at) {
-          order[..step].has(other)
-        }
-      }
-
       proof was_waited_for(tree, last, at)
-      proof split_stays_on_track(tree, last, at)
       split_last(edit open, at, node.call)
     }
   }

@@ -170,18 +170,9 @@ fn by_parent(calls: [Call]) -> Map<Name?, List<Call>> {
 
   sorted = calls.sorted_by(call => (call.start_us, call.id[..]))
   prove has_distinct_ids(sorted)
-  prove is_in_order(sorted)
-  prove are_same_calls(sorted, calls)
   groups = sorted.group_by(call => call.parent_id)
   prove every parent_id, children in groups { are_children(children, parent_id, calls) } by {
     prove children == sorted.filter(call => call.parent_id == parent_id)
-    prove children.size > 0
-    prove has_distinct_ids(children)
-    prove is_in_order(children)
-    prove every child in children { child.parent_id == parent_id and calls.has(child) }
-    prove every call in calls {
-      if call.parent_id == parent_id { children.has(call) }
-    }
   }
 
   groups

@@ -12,7 +12,6 @@ proof fn spares_background(waits: [Wait], calls: [Call]) {
       if wait.call_id == call.id { not blame.is_in_background(calls, call, calls.size) }
     }
   } by {
-    named_is_to_blame(wait, calls, call, wait.start_us)
     blame.background_holds_up_nobody(calls, call, wait.start_us, calls.size)
   }
 }
@@ -28,6 +27,8 @@ proof fn spares_siblings(waits: [Wait], calls: [Call]) {
         and waits.first_where(wait => wait.call_id == b.id) is some(of_b) {
       named_is_to_blame(of_a, calls, a, of_a.start_us)
       named_is_to_blame(of_b, calls, b, of_b.start_us)
+
+      // So both would have held up the viewer.
       blame.only_one_sibling_holds_up(calls, a, of_a.start_us, b, of_b.start_us)
     }
   }

@@ -42,16 +42,6 @@ spec fn is_on_track(nodes: [Node], piece: Piece) -> Bool {
     and is_between_waits(calls_in(nodes), nodes[piece.node].call, piece.end_us)
 }
 
-// Since ids differ, a call's parent by id is its parent in the tree.
-proof fn children_by_id(tree: Tree, parent: Size) {
-  require parent < tree.nodes.size
-  claim every child in tree.nodes {
-    (child.call.parent_id == some(tree.nodes[parent].call.id)) == (child.parent == some(parent))
-  }
-
-  prove every at in 0..tree.nodes.size { calls_in(tree.nodes)[at] == tree.nodes[at].call }
-}
-
 // The first child that the walk finds to have returned during a piece was waited for.
 proof fn was_waited_for(tree: Tree, piece: Piece, at: Size) {
   require at < tree.nodes.size, hides_wait(piece, tree.nodes[at])
@@ -64,21 +54,6 @@ proof fn was_waited_for(tree: Tree, piece: Piece, at: Size) {
   }
 
   claim waited_for(calls_in(tree.nodes), tree.nodes[piece.node].call, tree.nodes[at].call)
-
-  children_by_id(tree, piece.node)
-}
-
-proof fn split_stays_on_track(tree: Tree, whole: Piece, at: Size) {
-  require at < tree.nodes.size, hides_wait(whole, tree.nodes[at]), is_on_track(tree.nodes, whole)
-  require waited_for(calls_in(tree.nodes), tree.nodes[whole.node].call, tree.nodes[at].call)
-  claim is_followed(tree.nodes, at)
-  claim all_started_us(tree.nodes, at) <= max(whole.start_us, tree.nodes[at].call.start_us)
-  claim is_between_waits(calls_in(tree.nodes), tree.nodes[at].call, tree.nodes[at].call.end_us)
-  claim is_between_waits(
-    calls_in(tree.nodes),
-    tree.nodes[whole.node].call,
-    tree.nodes[at].call.start_us,
-  )
 }
 
 proof fn followed_holds_up(tree: Tree, at: Size, time_us: Int, steps: Int) {
@@ -95,7 +70,6 @@ proof fn ends_up_right(tree: Tree, piece: Piece) {
   require every child in tree.nodes { not hides_wait(piece, child) }
   claim follows_rule(tree.nodes, piece)
 
-  children_by_id(tree, piece.node)
   prove every time_us in piece.start_us..piece.end_us {
     is_to_blame(calls_in(tree.nodes), tree.nodes[piece.node].call, time_us)
   } by {
