@@ -12,8 +12,9 @@
 3. No call is blamed for time when it wasn't running, or when it was waiting for a call of its own.
 4. A request with a missing parent is marked incomplete, and is in no ranking.
 5. The order in which calls arrive makes no difference, and a call that's sent twice counts once.
-6. In a ranking, the teams' delays add up to the time that viewers waited.
+6. In a ranking of any window, the teams' delays add up to the time that viewers waited.
 7. Only collectors and admins upload timings, and only engineers and admins read them.
+8. Of two siblings that were ever running at once, at most one is blamed.
 
 ## Other rules
 - Of siblings that end together, the one that started first is on the chain, and then the one whose id sorts first.

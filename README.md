@@ -47,15 +47,32 @@ Callers send a bearer token. An admin, such as the holder of ADMIN_TOKEN, may ca
 A share has its total `delay_us`, its `mean_us` per complete request in the window, and its `percent` of the time that viewers waited. Requests and releases are listed 100 at a time: pass a page's `next` as `after`.
 
 ## What's proved
-For any calls that are read from the database:
-- The pieces of the waiting chain never overlap, lie within the request, and add up exactly to its duration.
-- No piece is blamed on a call that was marked as background or outlived its parent, or on anything below one.
-- A call is blamed only while it was running, and never for a stretch in which a child that it waited for returned.
-- A request is marked incomplete exactly when a parent is missing. It then has no chain and no blame.
+Of the chain that's shown and saved, for any calls that are read from the database:
+- A request is complete exactly when it has one root, and every call's parents lead to that. It's incomplete exactly when a parent is missing. Unless it's complete, it has no chain and no blame.
+- A complete request's start and duration are its root's. The pieces of its chain never overlap, lie within the request, and add up exactly to its duration.
+- Each piece has the id, team and operation of one of the request's calls. All through the piece, the viewer was waiting for that call, and it was running and not waiting for a call of its own. src/blame.stet defines that, ties included, and only one call can fit it at a time.
+- No piece is blamed on a call that was marked as background or outlived its parent, or on anything below one. The root's own mark is ignored.
+- Of two siblings that were ever running at once, at most one is blamed, however slow the other was.
+- The order of the calls never changes which one a microsecond is blamed on.
 - A request's blame for each team and operation is the sum of its pieces on the chain.
-- A mean and a percentage are their totals' ratio, rounded to the nearest. A change is the share after less the share before, and is absent exactly when a side has no requests.
 
-## What's checked or only tested
-- The database checks at each commit that a request's saved blame adds up to its duration, and that only complete requests have any.
-- That the tree holds every call whatever their order, that only cycles and extra roots are invalid, and how ties are broken are tested. The walk is also compared with a slow model on generated trees.
-- Labeling the pieces with their calls' names, saving, repeated and simultaneous uploads, crashes, adding up and ordering the rankings, the windows around a release, and roles are only tested. test/largest.py runs the built server on the largest requests.
+Of an upload:
+- The calls that it adds are exactly those that aren't stored yet, each once. It's refused as a contradiction exactly when two different calls share an id.
+- In one transaction, it asks for its request's lock, then reads that request's calls, and only then saves. What it passes to be saved is the analysis of those calls and the added ones. No other code writes timings.
+
+Of a report, given the totals and delays that the database returns:
+- A mean and a percentage are their totals' ratio, rounded to the nearest. A change is the share after less the share before, and is absent exactly when a side has no requests.
+- A release's comparison lists each name from either side once, and each side's delay is that name's own.
+
+The proofs stop at the SQL and the JSON: they don't know what a statement does, or how a reply is written. They cover calls that return, so they don't rule out a panic or running out of time.
+
+## What's checked at run time
+- The database checks at each commit that a request's saved blame adds up to its duration, that only complete requests have any, and that each blame row has its request's start.
+- Each analysis checks that its calls' ids differ, and each share that its delay is within the total wait. The request fails if not.
+
+## What's only tested
+- The statements that lock, save, pick a window and add up the rankings, the order of a report's lines, and the windows around a release. src/arrival.tests sends drawn calls in shuffled, split, repeated and simultaneous uploads, and compares each request, ranking and release comparison with the slow model in src/model.tests.
+- Which parents are listed as missing, and when an incomplete or invalid request is taken to start.
+- That an upload is saved whole or not at all, whatever crashes.
+- Roles. One test finds every route, including any that's added later, and tries it as each role.
+- The largest requests, which test/largest.py sends to the built server.
