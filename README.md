@@ -57,8 +57,8 @@ Of the chain that's shown and saved, for any calls that are read from the databa
 - A request's blame for each team and operation is the sum of its pieces on the chain.
 
 Of an upload:
-- The calls that it adds are exactly those that aren't stored yet, each once. It's refused as a contradiction exactly when two different calls share an id.
-- In one transaction, it asks for its request's lock, then reads that request's calls, and only then saves. What it passes to be saved is the analysis of those calls and the added ones. No other code writes timings.
+- Given the stored calls and the uploaded ones, those picked to be added are exactly the ones that aren't stored yet, each once. A contradiction is found exactly when two different calls share an id.
+- In one transaction, it asks for its request's lock, then reads that request's calls, and only then saves. What it passes to be saved is the analysis of those calls and the added ones. No other code calls the functions in src/access.stet that let timings be written.
 
 Of a report, given the totals and delays that the database returns:
 - A mean and a percentage are their totals' ratio, rounded to the nearest. A change is the share after less the share before, and is absent exactly when a side has no requests.
@@ -71,6 +71,7 @@ The proofs stop at the SQL and the JSON: they don't know what a statement does, 
 - Each analysis checks that its calls' ids differ, and each share that its delay is within the total wait. The request fails if not.
 
 ## What's only tested
+- That the routes pass the right values to the proved functions, and reply with their answers.
 - The statements that lock, save, pick a window and add up the rankings, the order of a report's lines, and the windows around a release. src/arrival.tests sends drawn calls in shuffled, split, repeated and simultaneous uploads, and compares each request, ranking and release comparison with the slow model in src/model.tests.
 - Which parents are listed as missing, and when an incomplete or invalid request is taken to start.
 - That an upload is saved whole or not at all, whatever crashes.
