@@ -2,9 +2,10 @@
 // and clock. Each module's scenes are in its own tests.
 import json
 import keys { FakeKeys }
+import tasks
 import server/access_test { Customer }
 import server/db { Schema }
-import server/scenarios { TestClient, anonymous, as_user }
+import server/scenarios { TestClient, anonymous, as_user, wait }
 import server/test_db
 
 const admin_token: Str = "the admin's token for tests"
@@ -38,6 +39,21 @@ test "only admins hand out tokens, and a new token ends the last one" {
     expect engineer.post("/accounts/2/token", "").status() == 403
     expect admin().post("/accounts/2/token", "").status() == 201
     expect engineer.post("/accounts/2/token", "").status() == 401
+  })
+}
+
+test "an admin whose token has ended can't issue a new one from a call that they held open" {
+  with_server(() => {
+    leaver = add_account(:admin)
+    (held, _) = tasks.all(
+      () => leaver.with_slow_body(1s).post("/accounts/2/token", "    "),
+      () => {
+        wait(500ms)
+        expect admin().post("/accounts/2/token", "").status() == 201
+      },
+    )
+
+    expect held.status() == 401
   })
 }
 
