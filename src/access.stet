@@ -6,6 +6,7 @@ import json { Json }
 import keys
 import sql { Row }
 import server/auth
+import server/db { Tx }
 import server/http { SignedIn, Staff }
 import server/row_ids
 import server/tables
@@ -18,16 +19,19 @@ pub type Role = collector | engineer | admin
 pub Role is Json
 pub Role is Row
 
+// Whoever sent a call, and the token that they sent. The hash is none for ADMIN_TOKEN.
+pub type Bearer { account_id: Int, token_hash: [u8; 32]? }
+
 // An admin may do whatever another role may.
-fn require_role(caller: SignedIn<Text>, role: Role) {
+fn require_role(caller: SignedIn<Bearer>, role: Role) {
   if caller.role != Int(role) and caller.role != Int(Role.admin) { fail error.forbidden() }
 }
 
 pub check Collector {}
 
-pub Collector is verbs.Caller<Text> {
+pub Collector is verbs.Caller<Bearer> {
   checks = ["collector"]
-  fn admit(take by: SignedIn<Text>, _given: (), edit _tx: verbs.NoDatabase) -> Collector {
+  fn admit(take by: SignedIn<Bearer>, _given: (), edit _tx: verbs.NoDatabase) -> Collector {
     require_role(by, :collector)
     Collector {}
   }
@@ -35,33 +39,50 @@ pub Collector is verbs.Caller<Text> {
 
 pub check Engineer {}
 
-pub Engineer is verbs.Caller<Text> {
+pub Engineer is verbs.Caller<Bearer> {
   checks = ["engineer"]
-  fn admit(take by: SignedIn<Text>, _given: (), edit _tx: verbs.NoDatabase) -> Engineer {
+  fn admit(take by: SignedIn<Bearer>, _given: (), edit _tx: verbs.NoDatabase) -> Engineer {
     require_role(by, :engineer)
     Engineer {}
   }
 }
 
 // The first migration adds this account, which is an admin.
-const admin_id: Str = "1"
+const admin_id = 1
 
 data TokenOwner is Row { id: Int, role: Role }
 
 // The admin's token is a setting. Every other is stored, as its hash.
-pub fn sign_in(request: http.SignInRequest, admin_token: keys.Key) -> auth.SignIn<Text> {
+pub fn sign_in(request: http.SignInRequest, admin_token: keys.Key) -> auth.SignIn<Bearer> {
   proof = auth.verify_key("ADMIN_TOKEN", request.bearer(), admin_token) catch e {
     return auth.key_unavailable(e)
   }
 
   if proof is not none {
-    return auth.by_proof_lookup(proof, _ => :found(copy admin_id, Int(Role.admin)))
+    admin = Bearer { account_id: admin_id, token_hash: none }
+    return auth.by_proof_lookup_with_id(proof, _ => :found(admin, Int(Role.admin)), account_name)
   }
 
-  auth.by_hash(request.bearer(), hash => {
-    owner = Accounts.whole().find_by_token<TokenOwner>("token_hash", hash) else return :unknown
-    :found("{owner.id}", Int(owner.role))
-  })
+  auth.by_hash_with_id(request.bearer(), find_bearer, account_name)
+}
+
+fn find_bearer(take hash: [u8; 32]) -> auth.LookupResult<Bearer> {
+  owner = Accounts.whole().find_by_token<TokenOwner>("token_hash", hash) else return :unknown
+  :found(Bearer { account_id: owner.id, token_hash: hash }, Int(owner.role))
+}
+
+fn account_name(bearer: Bearer) -> Text { "{bearer.account_id}" }
+
+// A token can be replaced after `sign_in`, while its call's body arrives or the call waits its
+// turn. This fails if it has been, and otherwise keeps it from being replaced until the transaction
+// ends. It doesn't lock the account's row, since a busy caller could then hold that forever.
+pub fn hold_token(edit tx: Tx, caller: SignedIn<Bearer>) {
+  hash = caller.id.token_hash else return
+  _ = tx.one<Int>("select 1 from pg_advisory_xact_lock_shared({caller.id.account_id})")
+  if tx.one<Int>("select id from {Accounts.readable(caller.owner())} where token_hash = {hash}")
+      is none {
+    fail error.new(401, "That token has been replaced.")
+  }
 }
 
 // ## Tables
@@ -74,7 +95,7 @@ Accounts is tables.OfMember {
   member_column = "id"
 }
 
-pub fn accounts_for_staff(staff: Staff<Text>) -> sql.Writable<Accounts, sql.Everyone> {
+pub fn accounts_for_staff(staff: Staff<Bearer>) -> sql.Writable<Accounts, sql.Everyone> {
   Accounts.whole().for_staff(staff)
 }
 

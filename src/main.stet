@@ -35,7 +35,18 @@ claim never uses access.requests_to_write except [requests.lock_request, request
 claim never uses access.calls_to_write except [requests.stored_calls, requests.save]
 claim never uses access.blame_to_write except [requests.save]
 
-fn add_routes(edit router: http.Router<Text>) {
+// Whatever is read or written, the caller's token is held by the same transaction. So nothing is
+// done with a token once it has been replaced.
+claim before access.accounts_for_staff inside db.change { access.hold_token returned _ }
+claim before access.releases inside db.change, db.snapshot { access.hold_token returned _ }
+claim before access.requests inside db.snapshot { access.hold_token returned _ }
+claim before access.calls inside db.snapshot { access.hold_token returned _ }
+claim before access.blame inside db.snapshot { access.hold_token returned _ }
+claim before access.requests_to_write inside db.change { access.hold_token returned _ }
+claim before access.calls_to_write inside db.change { access.hold_token returned _ }
+claim before access.blame_to_write inside db.change { access.hold_token returned _ }
+
+fn add_routes(edit router: http.Router<access.Bearer>) {
   accounts.add_routes(edit router)
   requests.add_routes(edit router)
   rankings.add_routes(edit router)

@@ -57,6 +57,39 @@ test "an admin whose token has ended can't issue a new one from a call that they
   })
 }
 
+test "no route serves a call whose token was replaced while its body was arriving" {
+  with_server(() => {
+    upload = `{"calls":[{"id":"a","team":"t","operation":"o","start_us":0,"end_us":1}]}`
+    release = `{"name":"first","released_at":"2027-03-01T00:00:00Z"}`
+    blank = "    "
+    for i, (role, method, path, body) in [
+      (Role.admin, "POST", "/accounts", `{"name":"me","role":"admin"}`),
+      (Role.admin, "POST", "/accounts/1/token", blank),
+      (Role.collector, "POST", "/requests/r/calls", upload),
+      (Role.engineer, "GET", "/requests", blank),
+      (Role.engineer, "GET", "/requests/r", blank),
+      (Role.engineer, "GET", "/teams", blank),
+      (Role.engineer, "GET", "/teams/t", blank),
+      (Role.engineer, "POST", "/releases", release),
+      (Role.engineer, "GET", "/releases", blank),
+      (Role.engineer, "GET", "/releases/1/teams", blank),
+      (Role.engineer, "GET", "/releases/1/teams/t", blank),
+      (Role.engineer, "DELETE", "/releases/1", blank),
+    ] {
+      leaver = add_account(role).with_slow_body(1s)
+      (held, _) = tasks.all(
+        () => leaver.call(method, path, body),
+        () => {
+          wait(500ms)
+          expect admin().post("/accounts/{2 + i}/token", "").status() == 201
+        },
+      )
+
+      expect held.status() == 401
+    }
+  })
+}
+
 test "collectors only upload, engineers don't, and strangers do nothing" {
   with_server(() => {
     (collector, engineer) = (add_account(:collector), add_account(:engineer))

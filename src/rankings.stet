@@ -11,7 +11,7 @@ import ./access { Engineer }
 import ./share { Delay, Share, Total, Totals }
 
 // These are queries, so that a reply's totals and its delays are from the same moment.
-pub fn add_routes(edit router: http.Router<Text>) {
+pub fn add_routes(edit router: http.Router<access.Bearer>) {
   router.query("GET /teams", rank_teams)
   router.query("GET /teams/:team*", show_team)
 }

@@ -12,7 +12,7 @@ import ./access { Engineer, Releases }
 import ./comparison { NamedShift, Shift, Sides }
 import ./rankings { Window }
 
-pub fn add_routes(edit router: http.Router<Text>) {
+pub fn add_routes(edit router: http.Router<access.Bearer>) {
   router.change("POST /releases", add_release)
   router.read("GET /releases", list_releases)
   router.change("DELETE /releases/:id", delete_release)

@@ -15,7 +15,7 @@ import ./call { Call, Micros, Name }
 // Each upload analyzes its whole request again, so this bounds an upload's work.
 const max_calls = 10_000
 
-pub fn add_routes(edit router: http.Router<Text>) {
+pub fn add_routes(edit router: http.Router<access.Bearer>) {
   router.with(http.Options { max_body: 16 << 20 }, group => {
     // A call's id already makes it safe to send again.
     group.change("POST /requests/:id/calls", upload, key: :ignored)

@@ -1,6 +1,6 @@
 import keys
 import tasks
-import server/scenarios { Reply, TestClient }
+import server/scenarios { Reply, TestClient, wait }
 import server/test_db
 import ./call { timed }
 import ./main { add_account, admin, test_keys, with_server }
@@ -121,6 +121,39 @@ fn tamper(change: sql.Statement) {
   with db.Pool = db.new_pool(), db.Db = test_db.of_scene() {
     db.transaction(tx => tx.execute(change))
   }
+}
+
+// Holds up the uploads to request "r", as one that's slow to save does.
+fn keep_locked(time: Duration) {
+  var database = test_db.of_scene()
+  database.idle_transaction_timeout = 2 * time
+  with db.Pool = db.new_pool(), db.Db = database {
+    db.transaction_no_retry(tx => {
+      expect tx.one<Text>("select id from request where id = 'r' for update") is not none
+      wait(time)
+    })
+  }
+}
+
+test "once a token has been replaced, no upload that was waiting with it is saved" {
+  with_server(() => {
+    collector = add_account(:collector)
+    _ = send(collector, "r", [timed("play", none, 0, 90)])
+    (_, _, when_replaced) = tasks.all(
+      () => keep_locked(3s),
+      () => tasks.map_index(2, i => {
+        wait(1s)
+        send(collector, "r", [timed("c{i}", "play", 10, 80)])
+      }),
+      () => {
+        wait(2s)
+        expect admin().post("/accounts/2/token", "").status() == 201
+        admin().get("/requests/r").body
+      },
+    )
+
+    expect admin().get("/requests/r").body == when_replaced
+  })
 }
 
 test "the database refuses blame that doesn't add up" {
