@@ -15,6 +15,7 @@
 6. In a ranking of any window, the teams' delays add up to the time that viewers waited.
 7. Only collectors and admins upload timings, and only engineers and admins read them.
 8. Of two siblings that were ever running at once, at most one is blamed.
+9. Once a token has been replaced, no call that was sent with it changes anything, or reads anything newer.
 
 ## Other rules
 - Of siblings that end together, the one that started first is on the chain, and then the one whose id sorts first.
@@ -28,4 +29,5 @@
 - Teams aren't registered. One with no blame isn't listed in a ranking, and its own page shows a share of zero, as a misspelled name's does.
 - Percentages are rounded one by one, so they may not add up to exactly 100.
 - A window whose total wait doesn't fit in 63 bits gets 422. So does one with over 20,000 teams, or operations of one team, to rank.
+- Issuing a token waits for the transactions that are using the last one. Any other call that's under way with it gets 401.
 - Timings are kept forever.

@@ -31,8 +31,9 @@ pub check Collector {}
 
 pub Collector is verbs.Caller<Bearer> {
   checks = ["collector"]
-  fn admit(take by: SignedIn<Bearer>, _given: (), edit _tx: verbs.NoDatabase) -> Collector {
+  fn admit(take by: SignedIn<Bearer>, _given: (), edit tx: Tx) -> Collector {
     require_role(by, :collector)
+    hold_token(edit tx, by)
     Collector {}
   }
 }
@@ -41,9 +42,20 @@ pub check Engineer {}
 
 pub Engineer is verbs.Caller<Bearer> {
   checks = ["engineer"]
-  fn admit(take by: SignedIn<Bearer>, _given: (), edit _tx: verbs.NoDatabase) -> Engineer {
+  fn admit(take by: SignedIn<Bearer>, _given: (), edit tx: Tx) -> Engineer {
     require_role(by, :engineer)
+    hold_token(edit tx, by)
     Engineer {}
+  }
+}
+
+pub check Admin { staff: Staff<Bearer> }
+
+pub Admin is verbs.Caller<Bearer> {
+  checks = ["admin"]
+  fn admit(take by: Staff<Bearer>, _given: (), edit tx: Tx) -> Admin {
+    hold_token(edit tx, http.caller_of_staff(by))
+    Admin { staff: by }
   }
 }
 
@@ -76,13 +88,18 @@ fn account_name(bearer: Bearer) -> Text { "{bearer.account_id}" }
 // A token can be replaced after `sign_in`, while its call's body arrives or the call waits its
 // turn. This fails if it has been, and otherwise keeps it from being replaced until the transaction
 // ends. It doesn't lock the account's row, since a busy caller could then hold that forever.
-pub fn hold_token(edit tx: Tx, caller: SignedIn<Bearer>) {
+fn hold_token(edit tx: Tx, caller: SignedIn<Bearer>) {
   hash = caller.id.token_hash else return
   _ = tx.one<Int>("select 1 from pg_advisory_xact_lock_shared({caller.id.account_id})")
-  if tx.one<Int>("select id from {Accounts.readable(caller.owner())} where token_hash = {hash}")
-      is none {
-    fail error.new(401, "That token has been replaced.")
-  }
+
+  own = Accounts.readable(caller.owner())
+  found = tx.one<Int>("select id from {own} where token_hash = {hash}")
+  if found is none { fail error.new(401, "That token has been replaced.") }
+}
+
+// Waits for the transactions that hold the account's token. Later ones then wait for this one.
+pub fn lock_token(_: Admin, edit tx: Tx, account_id: Int) {
+  tx.execute("select pg_advisory_xact_lock({account_id})")
 }
 
 // ## Tables
@@ -95,8 +112,8 @@ Accounts is tables.OfMember {
   member_column = "id"
 }
 
-pub fn accounts_for_staff(staff: Staff<Bearer>) -> sql.Writable<Accounts, sql.Everyone> {
-  Accounts.whole().for_staff(staff)
+pub fn accounts_for_staff(admin: Admin) -> sql.Writable<Accounts, sql.Everyone> {
+  Accounts.whole().for_staff(admin.staff)
 }
 
 pub type Releases {}

@@ -14,7 +14,7 @@ import ./rankings { Window }
 
 pub fn add_routes(edit router: http.Router<access.Bearer>) {
   router.change("POST /releases", add_release)
-  router.read("GET /releases", list_releases)
+  router.query("GET /releases", list_releases)
   router.change("DELETE /releases/:id", delete_release)
   router.query("GET /releases/:id/teams", compare_teams)
   router.query("GET /releases/:id/teams/:team*", compare_operations)
@@ -36,8 +36,8 @@ fn add_release(engineer: Engineer, edit tx: Tx, new: NewRelease) -> Created<Rele
   Created(release)
 }
 
-fn list_releases(engineer: Engineer, paging: owned.Wanted<100>) -> db.Page<Release> {
-  db.page<Release>(access.releases(engineer), "released_at desc, id desc", paging.page())
+fn list_releases(engineer: Engineer, edit tx: Tx, paging: owned.Wanted<100>) -> db.Page<Release> {
+  tx.page<Release>(access.releases(engineer), "released_at desc, id desc", paging.page())
 }
 
 fn delete_release(engineer: Engineer, edit tx: Tx, id: Id<Releases>) {

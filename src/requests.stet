@@ -21,8 +21,8 @@ pub fn add_routes(edit router: http.Router<access.Bearer>) {
     group.change("POST /requests/:id/calls", upload, key: :ignored)
   })
 
-  router.read("GET /requests", list_requests)
-  router.read("GET /requests/:id", show_request)
+  router.query("GET /requests", list_requests)
+  router.query("GET /requests/:id", show_request)
 }
 
 type Batch = List<Call> where 1 <= it.size <= max_calls
@@ -87,17 +87,22 @@ fn save(edit tx: Tx, collector: Collector, id: Str, added: [Call], found: Analys
 data Filter is http.Query { status: Status? = none, min_duration_us: Micros? = none }
 data Summary is Json, Row { id: Text, status: Status, started_at: Moment, duration_us: Int? }
 
-fn list_requests(engineer: Engineer, filter: Filter, paging: owned.Wanted<100>) -> Page<Summary> {
+fn list_requests(
+  engineer: Engineer,
+  edit tx: Tx,
+  filter: Filter,
+  paging: owned.Wanted<100>,
+) -> Page<Summary> {
   var rows = access.requests(engineer)
   if filter.status is some(status) { rows = rows.where("status = {status}") }
   if filter.min_duration_us is some(least) { rows = rows.where("duration_us >= {least}") }
-  db.page<Summary>(rows, "started_at desc, id desc", paging.page())
+  tx.page<Summary>(rows, "started_at desc, id desc", paging.page())
 }
 
 data RequestView is Json { id: Text, call_count: Int, analysis: format.Flat<Analysis> }
 
-fn show_request(engineer: Engineer, id: Name) -> RequestView {
-  calls = db.all<Call>("select * from {access.calls(engineer)} where request_id = {id}")
+fn show_request(engineer: Engineer, edit tx: Tx, id: Name) -> RequestView {
+  calls = tx.all<Call>("select * from {access.calls(engineer)} where request_id = {id}")
   if calls.is_empty() { fail error.not_found() }
 
   RequestView { id, call_count: calls.size, analysis: format.Flat(analysis.analyze(calls)) }
