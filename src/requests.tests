@@ -156,6 +156,27 @@ test "once a token has been replaced, no upload that was waiting with it is save
   })
 }
 
+test "uploads that wait for one request don't hold up those to another" {
+  with_server(() => {
+    collector = add_account(:collector)
+    root = timed("play", none, 0, 90)
+    _ = send(collector, "r", [root])
+    _ = tasks.all(
+      () => keep_locked(10s),
+      () => tasks.map_index(20, i => {
+        wait(1s)
+        expect send(collector, "r", [timed("c{i}", "play", 10, 80)]).status() == 200
+      }),
+      () => {
+        wait(2s)
+        expect send(collector.with_timeout(1s), "other", [root]).end is :status(200)
+      },
+    )
+
+    expect admin().get("/requests/r").int_at("call_count") == 21
+  })
+}
+
 test "the database refuses blame that doesn't add up" {
   with_server(() => {
     _ = send(admin(), "r", [timed("play", none, 0, 90)])
