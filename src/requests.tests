@@ -177,6 +177,33 @@ test "uploads that wait for one request don't hold up those to another" {
   })
 }
 
+// The larger crowd is more than the server runs at once by default.
+test "however many uploads wait for one request, the same caller's other calls are served" {
+  set_time_limit(5m)
+  crowd = each(20, 600)
+  with_server(() => {
+    root = timed("play", none, 0, 90)
+    _ = send(admin(), "r", [root])
+    _ = tasks.all(
+      () => keep_locked(10s),
+      () => tasks.map_index(crowd, _ => {
+        wait(1s)
+        expect send(admin(), "r", [root]).status() == 200
+      }),
+      () => {
+        wait(2s)
+        hurried = admin().with_timeout(1s)
+        expect send(hurried, "other", [root]).end is :status(200)
+        for path in ["/requests", "/requests/r", "/teams", "/releases"] {
+          expect hurried.get(path).end is :status(200)
+        }
+
+        expect hurried.post("/accounts", `{"name":"new","role":"engineer"}`).end is :status(201)
+      },
+    )
+  })
+}
+
 test "the database refuses blame that doesn't add up" {
   with_server(() => {
     _ = send(admin(), "r", [timed("play", none, 0, 90)])
