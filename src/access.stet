@@ -27,16 +27,18 @@ fn require_role(caller: SignedIn<Bearer>, role: Role) {
   if caller.role != Int(role) and caller.role != Int(Role.admin) { fail error.forbidden() }
 }
 
-pub check Collector {}
+pub check Collector { caller: SignedIn<Bearer> }
 
 pub Collector is verbs.Caller<Bearer> {
   checks = ["collector"]
-  fn admit(take by: SignedIn<Bearer>, _given: (), edit tx: Tx) -> Collector {
+  fn admit(take by: SignedIn<Bearer>, _given: (), edit _tx: verbs.NoDatabase) -> Collector {
     require_role(by, :collector)
-    hold_token(edit tx, by)
-    Collector {}
+    Collector { caller: by }
   }
 }
+
+// An upload begins its own transaction, after it has been admitted, and has to call this first.
+pub fn Collector.hold_token(self, edit tx: Tx) { hold_token(edit tx, @caller) }
 
 pub check Engineer {}
 

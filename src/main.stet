@@ -8,6 +8,7 @@ import system
 import server/config
 import server/db { Db, Tx }
 import server/http
+import server/slots { Slots }
 import ./access { Role }
 import ./accounts
 import ./analysis
@@ -18,11 +19,11 @@ import ./requests
 
 // In one transaction, an upload locks its request, reads its calls, and saves the analysis of those
 // and the ones that it adds. Otherwise what's ranked could leave out another upload's calls.
-claim before requests.stored_calls(_, _, id) inside db.change {
+claim before requests.stored_calls(_, _, id) inside db.transaction {
   requests.lock_request(_, _, id) returned _
 }
 
-claim before requests.save(_, _, id, added, found) inside db.change {
+claim before requests.save(_, _, id, added, found) inside db.transaction {
   any requests.stored_calls(_, _, read_id) returned stored {
     read_id == id and any analysis.analyze(calls) returned analyzed {
       calls == stored + added and analyzed == found
@@ -42,9 +43,9 @@ claim before access.releases inside db.change, db.snapshot { access.hold_token r
 claim before access.requests inside db.snapshot { access.hold_token returned _ }
 claim before access.calls inside db.snapshot { access.hold_token returned _ }
 claim before access.blame inside db.snapshot { access.hold_token returned _ }
-claim before access.requests_to_write inside db.change { access.hold_token returned _ }
-claim before access.calls_to_write inside db.change { access.hold_token returned _ }
-claim before access.blame_to_write inside db.change { access.hold_token returned _ }
+claim before access.requests_to_write inside db.transaction { access.hold_token returned _ }
+claim before access.calls_to_write inside db.transaction { access.hold_token returned _ }
+claim before access.blame_to_write inside db.transaction { access.hold_token returned _ }
 
 fn add_routes(edit router: http.Router<access.Bearer>) {
   accounts.add_routes(edit router)
@@ -75,18 +76,20 @@ fn main() {
   var opened = db.open_from_settings(db.all_read_committed())
   opened.migrate<database.Migrations>()
 
-  // Up to four cores serve requests. They share what's created above, and the database's
-  // connections. Each has its own copy of anything that's created inside this call.
-  cores.each(config.core_count(port), _ => {
-    with Db = opened {
-      http.serve(
-        host,
-        port,
-        http_config,
-        request => access.sign_in(request, admin_token),
-        http.json_errors,
-        add_routes,
-      )
-    }
-  })
+  // Up to four cores serve requests. They share what's created above, the database's connections
+  // and the uploads' queues. Each has its own copy of anything that's created inside `cores.each`.
+  with Slots = slots.SlotTable.new() {
+    cores.each(config.core_count(port), _ => {
+      with Db = opened {
+        http.serve(
+          host,
+          port,
+          http_config,
+          request => access.sign_in(request, admin_token),
+          http.json_errors,
+          add_routes,
+        )
+      }
+    })
+  }
 }

@@ -7,6 +7,7 @@ import server/db { Page, Tx }
 import server/http
 import server/owned
 import server/row
+import server/slots
 import server/verbs { Verbs }
 import ./access { Collector, Engineer }
 import ./analysis { Analysis, Culprit, Status }
@@ -16,9 +17,10 @@ import ./call { Call, Micros, Name }
 const max_calls = 10_000
 
 pub fn add_routes(edit router: http.Router<access.Bearer>) {
-  router.with(http.Options { max_body: 16 << 20 }, group => {
-    // A call's id already makes it safe to send again.
-    group.change("POST /requests/:id/calls", upload, key: :ignored)
+  // With a time limit of its own, an upload that's waiting doesn't use up the other routes' slots.
+  router.with(http.Options { max_body: 16 << 20, time_limit: 30s }, group => {
+    // It needs no idempotency key, since a call's id already makes it safe to send again.
+    group.write("POST /requests/:id/calls", upload)
   })
 
   router.query("GET /requests", list_requests)
@@ -31,11 +33,20 @@ data Upload is Json { calls: Batch }
 data Receipt is Json { added: Int, call_count: Int, status: Status }
 data CallRow is Row { request_id: Text, call: Call }
 
-fn upload(collector: Collector, edit tx: Tx, id: Name, body: Upload) -> Receipt {
+// Uploads to one request queue here first. If they all waited for its lock in the database, they
+// would take every connection, and hold up the uploads to other requests.
+fn upload(collector: Collector, id: Name, body: Upload) -> Receipt {
+  slots.run_when_free("request {id}", () => 1, forever, () => {
+    db.transaction(tx => add_calls(edit tx, collector, id, body.calls))
+  }) else fail error.unavailable("Other uploads to this request took too long.")
+}
+
+fn add_calls(edit tx: Tx, collector: Collector, id: Str, uploaded: [Call]) -> Receipt {
+  collector.hold_token(edit tx)
   lock_request(edit tx, collector, id)
 
   stored = stored_calls(edit tx, collector, id)
-  added = call.unseen(stored, body.calls) catch e {
+  added = call.unseen(stored, uploaded) catch e {
     fail error.conflict(
       "calls[{e.position}] differs from an earlier call with its id.",
       code: "call_differs",
