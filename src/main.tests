@@ -2,6 +2,7 @@
 // and clock. Each module's scenes are in its own tests.
 import json
 import keys { FakeKeys }
+import sql
 import tasks
 import server/access_test { Customer }
 import server/db { Schema }
@@ -30,6 +31,18 @@ pub fn add_account(role: Role) -> TestClient {
   body = json.object().put("name", role.name).put("role", role).finish()
   id = admin().post("/accounts", body).int_at("id")
   with_token("{role.name}{id}", admin().post("/accounts/{id}/token", "").text_at("token"))
+}
+
+// A statement takes none of a test's time, so this is how to make some of the server's slow.
+pub fn hold_lock(lock: sql.Statement, time: Duration) {
+  var outsider = test_db.of_scene()
+  outsider.idle_transaction_timeout = 2 * time
+  with db.Pool = db.new_pool(), db.Db = outsider {
+    db.transaction_no_retry(tx => {
+      _ = tx.execute_and_count(lock)
+      wait(time)
+    })
+  }
 }
 
 test "only admins hand out tokens, and a new token ends the last one" {

@@ -1,7 +1,8 @@
 import keys
-import server/scenarios
+import tasks
+import server/scenarios { wait }
 import ./call { Micros, Name, labeled, timed }
-import ./main { add_account, admin, test_keys, with_server }
+import ./main { add_account, admin, hold_lock, test_keys, with_server }
 import ./requests { send }
 
 with scenarios
@@ -119,5 +120,23 @@ test "a release may be at either end of the calendar" {
     }
 
     expect admin().get("/releases").int_at("items.size") == 2
+  })
+}
+
+test "slow comparisons don't hold up an upload" {
+  with_server(() => {
+    (collector, engineer, id) = (add_account(:collector), add_account(:engineer), record("v2"))
+    _ = tasks.all(
+      () => hold_lock("lock table release", 10s),
+      () => tasks.map_index(20, _ => {
+        wait(1s)
+        expect engineer.get("/releases/{id}/teams").status() == 200
+      }),
+      () => {
+        wait(2s)
+        expect send(collector.with_timeout(1s), "r", [timed("play", none, 0, 9)]).end
+          is :status(200)
+      },
+    )
   })
 }

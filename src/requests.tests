@@ -3,7 +3,7 @@ import tasks
 import server/scenarios { Reply, TestClient, wait }
 import server/test_db
 import ./call { timed }
-import ./main { add_account, admin, test_keys, with_server }
+import ./main { add_account, admin, hold_lock, test_keys, with_server }
 
 with scenarios
 with Keys, keys.KeyChecks = test_keys()
@@ -125,14 +125,7 @@ fn tamper(change: sql.Statement) {
 
 // Holds up the uploads to request "r", as one that's slow to save does.
 fn keep_locked(time: Duration) {
-  var database = test_db.of_scene()
-  database.idle_transaction_timeout = 2 * time
-  with db.Pool = db.new_pool(), db.Db = database {
-    db.transaction_no_retry(tx => {
-      expect tx.one<Text>("select id from request where id = 'r' for update") is not none
-      wait(time)
-    })
-  }
+  hold_lock("select id from request where id = 'r' for update", time)
 }
 
 test "once a token has been replaced, no upload that was waiting with it is saved" {
