@@ -47,6 +47,11 @@ claim before access.requests_to_write inside db.transaction { access.hold_token 
 claim before access.calls_to_write inside db.transaction { access.hold_token returned _ }
 claim before access.blame_to_write inside db.transaction { access.hold_token returned _ }
 
+// Work that may keep a connection for long queues first, so that it can't take all of them.
+claim before requests.lock_request inside slots.run_when_free { true }
+claim before rankings.read_totals inside slots.run_when_free { true }
+claim before access.blame inside slots.run_when_free { true }
+
 fn add_routes(edit router: http.Router<access.Bearer>) {
   accounts.add_routes(edit router)
   requests.add_routes(edit router)

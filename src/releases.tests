@@ -140,3 +140,26 @@ test "slow comparisons don't hold up an upload" {
     )
   })
 }
+
+// The larger crowd is more than the server runs at once by default.
+test "however many reports are slow, the same caller's other calls are served" {
+  set_time_limit(5m)
+  crowd = each(80, 600)
+  with_server(() => {
+    id = record("v2")
+    paths: List<Text> = ["/teams", "/teams/t", "/releases/{id}/teams", "/releases/{id}/teams/t"]
+    _ = tasks.all(
+      () => hold_lock("lock table blame", 10s),
+      () => tasks.map_index(crowd, i => {
+        wait(1s)
+        expect admin().get(paths[i % paths.size]).status() == 200
+      }),
+      () => {
+        wait(2s)
+        hurried = admin().with_timeout(1s)
+        for path in ["/requests", "/releases"] { expect hurried.get(path).end is :status(200) }
+        expect hurried.post("/accounts", `{"name":"new","role":"engineer"}`).end is :status(201)
+      },
+    )
+  })
+}
