@@ -27,6 +27,7 @@
 - A request has at most 10,000 calls, and an upload at most 16 MiB. The ids and names of requests, calls, teams, operations and releases have 1 to 200 bytes, and are compared exactly. A request's id has no slash.
 - A request starts when its root does. While it's incomplete or invalid, it's listed and counted as excluded at its earliest call's start, so a late call can move it to another window.
 - A window includes its `from` and not its `to`. A request that starts at the moment of a release is after it, and a release's windows take no account of other releases.
+- A server works on six rankings or comparisons at once, and three for one account. The rest wait, and each has 30 s in all.
 - Teams aren't registered. One with no blame isn't listed in a ranking, and its own page shows a share of zero, as a misspelled name's does.
 - Percentages are rounded one by one, so they may not add up to exactly 100.
 - A window whose total wait doesn't fit in 63 bits gets 422. So does one with over 20,000 teams, or operations of one team, to rank.

@@ -40,16 +40,19 @@ pub Collector is verbs.Caller<Bearer> {
 // An upload begins its own transaction, after it has been admitted, and has to call this first.
 pub fn Collector.hold_token(self, edit tx: Tx) { hold_token(edit tx, @caller) }
 
-pub check Engineer {}
+pub check Engineer { caller: SignedIn<Bearer> }
 
 pub Engineer is verbs.Caller<Bearer> {
   checks = ["engineer"]
   fn admit(take by: SignedIn<Bearer>, _given: (), edit tx: Tx) -> Engineer {
     require_role(by, :engineer)
     hold_token(edit tx, by)
-    Engineer {}
+    Engineer { caller: by }
   }
 }
+
+// A report begins its own transaction too.
+pub fn Engineer.hold_token(self, edit tx: Tx) { hold_token(edit tx, @caller) }
 
 pub check Admin { staff: Staff<Bearer> }
 

@@ -5,15 +5,32 @@ import json { Json }
 import sql { Row }
 import server/db { Tx }
 import server/http
+import server/marks
 import server/row
+import server/slots
 import server/verbs { Verbs }
 import ./access { Engineer }
 import ./share { Delay, Share, Total, Totals }
 
-// These are queries, so that a reply's totals and its delays are from the same moment.
 pub fn add_routes(edit router: http.Router<access.Bearer>) {
-  router.query("GET /teams", rank_teams)
-  router.query("GET /teams/:team*", show_team)
+  router.with(report_options, group => {
+    group.read("GET /teams", rank_teams)
+    group.read("GET /teams/:team*", show_team)
+  })
+}
+
+// With a time limit of its own, a report that's waiting doesn't use up the other routes' slots.
+pub const report_options = http.Options { time_limit: 30s }
+
+// A report over a long window keeps its connection for seconds, so only a few run at once. Each
+// reads one snapshot, so that its totals and its delays are from the same moment.
+pub fn report<R>(engineer: Engineer, make: marks.Snapshot<Tx, R, error.Error>) -> R {
+  slots.run_when_free("reports", () => 6, forever, max_per_tenant: 3, () => {
+    db.snapshot(tx => {
+      engineer.hold_token(edit tx)
+      make(edit tx)
+    })
+  }) else fail error.unavailable("Other reports took too long.")
 }
 
 // A request is in the window if it started at `from` or later, and before `to`.
@@ -95,24 +112,23 @@ fn ranked(totals: Totals, delays: [Delay]) -> List<Ranked> {
 
 data Ranking is Json { totals: Flat<Totals>, teams: List<Ranked> }
 
-fn rank_teams(engineer: Engineer, edit tx: Tx, window: Window) -> Ranking {
-  totals = read_totals(edit tx, engineer, window)
-  Ranking { totals: Flat(totals), teams: ranked(totals, team_delays(edit tx, engineer, window)) }
+fn rank_teams(engineer: Engineer, window: Window) -> Ranking {
+  report(engineer, tx => {
+    totals = read_totals(edit tx, engineer, window)
+    Ranking { totals: Flat(totals), teams: ranked(totals, team_delays(edit tx, engineer, window)) }
+  })
 }
 
 data TeamReport is Json { totals: Flat<Totals>, share: Share?, operations: List<Ranked> }
 
-fn show_team(
-  engineer: Engineer,
-  edit tx: Tx,
-  team: http.WithSlashes,
-  window: Window,
-) -> TeamReport {
-  totals = read_totals(edit tx, engineer, window)
-  delays = operation_delays(edit tx, engineer, window, team.text)
-  TeamReport {
-    totals: Flat(totals),
-    share: totals.share(delays.sum(delay => delay.delay_us)),
-    operations: ranked(totals, delays),
-  }
+fn show_team(engineer: Engineer, team: http.WithSlashes, window: Window) -> TeamReport {
+  report(engineer, tx => {
+    totals = read_totals(edit tx, engineer, window)
+    delays = operation_delays(edit tx, engineer, window, team.text)
+    TeamReport {
+      totals: Flat(totals),
+      share: totals.share(delays.sum(delay => delay.delay_us)),
+      operations: ranked(totals, delays),
+    }
+  })
 }

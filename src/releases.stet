@@ -16,8 +16,10 @@ pub fn add_routes(edit router: http.Router<access.Bearer>) {
   router.change("POST /releases", add_release)
   router.query("GET /releases", list_releases)
   router.change("DELETE /releases/:id", delete_release)
-  router.query("GET /releases/:id/teams", compare_teams)
-  router.query("GET /releases/:id/teams/:team*", compare_operations)
+  router.with(rankings.report_options, group => {
+    group.read("GET /releases/:id/teams", compare_teams)
+    group.read("GET /releases/:id/teams/:team*", compare_operations)
+  })
 }
 
 type ReleaseName = Text where 1 <= it.size <= 200
@@ -66,15 +68,17 @@ fn look_around(edit tx: Tx, engineer: Engineer, id: Id<Releases>, reach: Reach) 
 
 data TeamShifts is Json { release: Release, sides: Flat<Sides>, teams: List<NamedShift> }
 
-fn compare_teams(engineer: Engineer, edit tx: Tx, id: Id<Releases>, reach: Reach) -> TeamShifts {
-  around = look_around(edit tx, engineer, id, reach)
-  before = rankings.team_delays(edit tx, engineer, around.before)
-  after = rankings.team_delays(edit tx, engineer, around.after)
-  TeamShifts {
-    release: around.release,
-    sides: Flat(around.sides),
-    teams: around.sides.shifts(before, after),
-  }
+fn compare_teams(engineer: Engineer, id: Id<Releases>, reach: Reach) -> TeamShifts {
+  rankings.report(engineer, tx => {
+    around = look_around(edit tx, engineer, id, reach)
+    before = rankings.team_delays(edit tx, engineer, around.before)
+    after = rankings.team_delays(edit tx, engineer, around.after)
+    TeamShifts {
+      release: around.release,
+      sides: Flat(around.sides),
+      teams: around.sides.shifts(before, after),
+    }
+  })
 }
 
 data OperationShifts is Json {
@@ -86,21 +90,22 @@ data OperationShifts is Json {
 
 fn compare_operations(
   engineer: Engineer,
-  edit tx: Tx,
   id: Id<Releases>,
   team: http.WithSlashes,
   reach: Reach,
 ) -> OperationShifts {
-  around = look_around(edit tx, engineer, id, reach)
-  before = rankings.operation_delays(edit tx, engineer, around.before, team.text)
-  after = rankings.operation_delays(edit tx, engineer, around.after, team.text)
-  OperationShifts {
-    release: around.release,
-    sides: Flat(around.sides),
-    share: around.sides.shift(
-      before.sum(delay => delay.delay_us),
-      after.sum(delay => delay.delay_us),
-    ),
-    operations: around.sides.shifts(before, after),
-  }
+  rankings.report(engineer, tx => {
+    around = look_around(edit tx, engineer, id, reach)
+    before = rankings.operation_delays(edit tx, engineer, around.before, team.text)
+    after = rankings.operation_delays(edit tx, engineer, around.after, team.text)
+    OperationShifts {
+      release: around.release,
+      sides: Flat(around.sides),
+      share: around.sides.shift(
+        before.sum(delay => delay.delay_us),
+        after.sum(delay => delay.delay_us),
+      ),
+      operations: around.sides.shifts(before, after),
+    }
+  })
 }
