@@ -137,3 +137,14 @@ test "a total that's too large for an Int is refused" {
     expect admin().get("/teams").text_at("code") == "window_too_large"
   })
 }
+
+test "a team's name that ends in a newline is refused, since its page couldn't be asked for" {
+  with_server(() => {
+    calls = [timed("play", none, 0, 9), labeled(timed("a", "play", 0, 9), "drm\n", "license")]
+    expect admin().get("/teams/drm%0A").status() == 400
+
+    reply = send(admin(), "r", calls)
+    expect reply.status() == 400 and reply.contains("calls[1]")
+    expect admin().get("/teams").int_at("teams.size") == 0
+  })
+}
