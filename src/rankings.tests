@@ -2,7 +2,7 @@ import keys
 import tasks
 import server/scenarios { Reply }
 import server/test_db
-import ./call { in_background, labeled, timed }
+import ./call { Name, in_background, labeled, timed }
 import ./main { admin, test_keys, with_server }
 import ./requests { send }
 
@@ -146,5 +146,30 @@ test "a team's name that ends in a newline is refused, since its page couldn't b
     reply = send(admin(), "r", calls)
     expect reply.status() == 400 and reply.contains("calls[1]")
     expect admin().get("/teams").int_at("teams.size") == 0
+  })
+}
+
+// Every ASCII character by itself, and every short name of those that mean something in a path.
+fn odd_names() -> List<Text> {
+  pieces = ["", "a", ".", "..", "/", "\\", ";", "%2e"]
+  joined = pieces.flat_map(a => pieces.flat_map(b => pieces.map(c => "{a}{b}{c}")))
+  Set.of(joined + List.filled_by(128, code => "{Char(u8(code))}")).keys()
+}
+
+test "a team's name is accepted exactly when its pages can be asked for" {
+  set_time_limit(5m)
+  with_server(() => {
+    _ = admin().post("/releases", `{"name":"v2","released_at":"1970-01-01T00:00:00Z"}`)
+    for i, name in odd_names() {
+      team = Name.of(name) else continue
+      upload = send(admin(), "r{i}", [labeled(timed("a", none, 0, 9), team, "play")])
+      page = admin().get("/teams/{team.percent_encode()}")
+      shifts = admin().get("/releases/1/teams/{team.percent_encode()}")
+
+      expect (name, upload.status(), shifts.status()) == (name, page.status(), page.status())
+      if upload.status() == 200 {
+        expect page.int_at("share.delay_us") == 9 and shifts.int_at("share.after.delay_us") == 9
+      }
+    }
   })
 }
