@@ -25,6 +25,7 @@
 - A stored call never changes. An upload that contradicts one gets 409, and none of that upload is saved.
 - Uploads to one request take turns, without holding up any others. One whose turn doesn't come within 30 s gets 503, and can be sent again.
 - A request has at most 10,000 calls, and an upload at most 16 MiB. The ids and names of requests, calls, teams, operations and releases have 1 to 200 bytes, and are compared exactly. A request's id has no slash.
+- A team's name goes in a path, so an upload gets 400 if one has a control character, or is `.` or `..`, alone or between slashes, backslashes or semicolons. No name may have a NUL.
 - A request starts when its root does. While it's incomplete or invalid, it's listed and counted as excluded at its earliest call's start, so a late call can move it to another window.
 - A window includes its `from` and not its `to`. A request that starts at the moment of a release is after it, and a release's windows take no account of other releases.
 - A server works on six rankings or comparisons at once, and three for one account. The rest wait, and each has 30 s in all.

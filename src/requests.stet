@@ -27,7 +27,20 @@ pub fn add_routes(edit router: http.Router<access.Bearer>) {
   router.query("GET /requests/:id", show_request)
 }
 
-type Batch = List<Call> where 1 <= it.size <= max_calls
+// The router refuses other names in a path, however they're escaped.
+fn fits_in_path(name: Str) -> Bool {
+  name.bytes.all(byte => byte >= ' ' and byte != 0x7f)
+    and name.split_in(separators).all(part => part != "." and part != "..")
+}
+
+const separators = ascii_set(`/\;`)
+
+// A team's pages have its name in their paths. This isn't part of Call, so that any call that's
+// already stored can be read.
+type NewCall = Call
+  where fits_in_path(it.team), "has a team with a control character, or with . or .. as a segment"
+
+type Batch = List<NewCall> where 1 <= it.size <= max_calls
 
 data Upload is Json { calls: Batch }
 data Receipt is Json { added: Int, call_count: Int, status: Status }
