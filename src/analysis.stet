@@ -48,6 +48,11 @@ spec fn Analysis.spans(self, root: Call) -> Bool {
     and every wait in @chain { root.start_us <= wait.start_us < wait.end_us <= root.end_us }
 }
 
+spec fn is_earliest_start(moment: Moment, calls: [Call]) -> Bool {
+  (any call in calls { moment.micros() == call.start_us })
+    and every call in calls { moment.micros() <= call.start_us }
+}
+
 // The wait names one of the calls, which was to blame all through it.
 spec fn is_deserved(wait: Wait, calls: [Call]) -> Bool {
   wait.start_us < wait.end_us and any call in calls {
@@ -75,6 +80,8 @@ pub fn analyze(calls: [Call]) -> Analysis {
     any root in calls { root.parent_id is none and result.spans(root) }
   }
 
+  claim if result.status != :complete { is_earliest_start(result.started_at, calls) }
+  claim every id: Name { result.missing_parents.has(id) == tree.is_missing(id, calls) }
   claim is_in_sequence(result.chain)
   claim every wait in result.chain { is_deserved(wait, calls) }
 

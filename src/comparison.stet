@@ -43,6 +43,10 @@ pub fn Sides.shift(self, before_us: Total, after_us: Total) -> Shift {
 pub data NamedShift { name: Text, shift: format.Flat<Shift> }
 pub NamedShift is Json
 
+spec fn is_listed(name: Text, delays: [Delay]) -> Bool {
+  any delay in delays { delay.name == name }
+}
+
 // A name that isn't listed has no delay.
 spec fn is_delay_of(name: Text, delays: [Delay], delay_us: Total) -> Bool {
   (any delay in delays { delay.name == name and delay.delay_us == delay_us })
@@ -63,10 +67,21 @@ pub fn Sides.shifts(self, before: [Delay], after: [Delay]) -> List<NamedShift> {
       }
   }
 
+  // Each line is the shift between that name's two delays, and no name is made up.
+  claim every named in result {
+    named.shift.value
+      == @shift(named.shift.value.before?.delay_us else 0, named.shift.value.after?.delay_us else 0)
+  }
+
+  claim every named in result {
+    is_listed(named.name, before) or is_listed(named.name, after)
+  }
+
   var delays = Map<Text, (Total, Total)>()
   for at, delay in before {
     invariant every earlier in before[..at] { delays.has(earlier.name) }
     invariant every name, pair in delays { is_delay_of(name, before, pair.0) and pair.1 == 0 }
+    invariant every name, _ in delays { is_listed(name, before) }
 
     delays[delay.name] = (delay.delay_us, 0)
   }
@@ -77,6 +92,8 @@ pub fn Sides.shifts(self, before: [Delay], after: [Delay]) -> List<NamedShift> {
     invariant every name, pair in delays {
       is_delay_of(name, before, pair.0) and is_delay_of(name, after[..at], pair.1)
     }
+
+    invariant every name, _ in delays { is_listed(name, before) or is_listed(name, after) }
 
     delays.get_or_insert(delay.name, (0, 0)).1 = delay.delay_us
   }

@@ -55,6 +55,19 @@ fn upload(collector: Collector, id: Name, body: Upload) -> Receipt {
 }
 
 fn add_calls(edit tx: Tx, collector: Collector, id: Str, uploaded: [Call]) -> Receipt {
+  // An upload is never acknowledged unless all of its new calls were passed to be saved.
+  claim if succeeds {
+    any stored_calls(_, _, read_id) returned stored {
+      read_id == id and any call.unseen(known, sent) returned added {
+        known == stored
+          and sent == uploaded
+          and result.added == added.size
+          and result.call_count == stored.size + added.size
+          and (added.is_empty() or save(id: id, added: added) returned _)
+      }
+    }
+  }
+
   collector.hold_token(edit tx)
   lock_request(edit tx, collector, id)
 

@@ -79,15 +79,25 @@ pub spec fn is_sound(calls: [Call]) -> Bool {
   not has_several_roots(calls) and every call in calls { leads_to_root(calls, call, calls.size) }
 }
 
+pub spec fn is_missing(id: Name, calls: [Call]) -> Bool {
+  not has_call(calls, id) and any call in calls { call.parent_id == some(id) }
+}
+
 // The ids that some call names as its parent and no call has, in order.
 pub fn missing_parents(calls: [Call]) -> List<Name> {
   claim result.is_empty() == not has_orphan(calls)
+  claim every id: Name { result.has(id) == is_missing(id, calls) }
 
   ids = Set.of(calls.map(call => call.id))
 
   var missing = Set<Name>()
   for at, call in calls {
     invariant missing.is_empty() == every earlier in calls[..at] { not is_orphan(earlier, calls) }
+    invariant every id: Name {
+      missing.has(id)
+        == (not has_call(calls, id)
+          and any earlier in calls[..at] { earlier.parent_id == some(id) })
+    }
 
     if call.parent_id is some(id) and not ids.has(id) { missing.add(id) }
   }
