@@ -1,5 +1,5 @@
 #!/usr/bin/env python3
-"""Runs the built server on the largest requests that it allows, and on uploads that race."""
+"""Runs the built server on the largest requests that it allows, and two copies on uploads that race."""
 import json
 import os
 import random
@@ -11,11 +11,12 @@ from concurrent.futures import ThreadPoolExecutor
 
 TOKEN = "the-admin-token-for-this-script"
 MAX_CALLS = 10_000
+PORTS = [int(os.environ["PORT"]) + copy for copy in range(2)]
 
 
-def ask(path, body=None, status=200):
+def ask(path, body=None, status=200, port=PORTS[0]):
     request = urllib.request.Request(
-        os.environ["URL"] + path,
+        f"http://127.0.0.1:{port}{path}",
         data=None if body is None else json.dumps(body).encode(),
         headers={"Authorization": f"Bearer {TOKEN}", "Content-Type": "application/json"},
     )
@@ -31,10 +32,10 @@ def ask(path, body=None, status=200):
     return json.loads(text)
 
 
-def wait_until_up():
+def wait_until_up(port):
     for _ in range(300):
         try:
-            return urllib.request.urlopen(os.environ["URL"] + "/healthz", timeout=5)
+            return urllib.request.urlopen(f"http://127.0.0.1:{port}/healthz", timeout=5)
         except OSError:
             time.sleep(0.1)
     raise SystemExit("the server didn't start")
@@ -82,11 +83,19 @@ def try_largest_requests():
 
 
 def try_racing_uploads():
+    """Each server queues its own uploads, so it takes two to test the database's lock."""
     calls = nested(200)
     random.shuffle(calls)
     with ThreadPoolExecutor(8) as pool:
-        receipts = pool.map(lambda one: ask("/requests/raced/calls", {"calls": [one]}), calls * 2)
-        assert sum(receipt["added"] for receipt in receipts) == 200
+        sent = [
+            pool.submit(ask, "/requests/raced/calls", {"calls": [one]}, port=port)
+            for one in calls
+            for port in PORTS
+        ]
+    receipts = [each.result() for each in sent]
+    counts = [receipt["call_count"] for receipt in receipts if receipt["added"]]
+    assert sorted(counts) == list(range(1, 201))
+    assert sum(receipt["added"] for receipt in receipts) == 200
     check_chain("raced", 200)
 
 
@@ -117,13 +126,17 @@ def try_longest_ranking():
 
 
 random.seed(1)
-server = subprocess.Popen([os.environ["PROGRAM"]], env={**os.environ, "ADMIN_TOKEN": TOKEN})
+servers = []
 try:
-    wait_until_up()
+    for port in PORTS:
+        settings = {**os.environ, "ADMIN_TOKEN": TOKEN, "PORT": str(port)}
+        servers.append(subprocess.Popen([os.environ["PROGRAM"]], env=settings))
+        wait_until_up(port)
     try_largest_requests()
     try_racing_uploads()
     check_reports()
     try_longest_ranking()
 finally:
-    server.terminate()
-    server.wait()
+    for server in servers:
+        server.terminate()
+        server.wait()
