@@ -163,3 +163,23 @@ test "however many reports are slow, the same caller's other calls are served" {
     )
   })
 }
+
+test "one engineer's slow reports leave room for another's, and everyone's for an upload" {
+  with_server(() => {
+    (engineers, id) = (List.filled_by(8, _ => add_account(:engineer)), record("v2"))
+    _ = tasks.all(
+      () => hold_lock("lock table release", 10s),
+      () => tasks.map_index(80, i => {
+        wait(if i < 10 { 1s } else { 4s })  // The first engineer starts ahead of the rest.
+        expect engineers[i / 10].get("/releases/{id}/teams").status() == 200
+      }),
+      () => {
+        hurried = admin().with_timeout(1s)
+        wait(2s)
+        expect hurried.get("/teams").end is :status(200)
+        wait(3s)
+        expect send(hurried, "r", [timed("play", none, 0, 9)]).end is :status(200)
+      },
+    )
+  })
+}
