@@ -2,16 +2,20 @@
 
 ## Open questions
 - **How is a background call recognized?** The spec doesn't say. Here it's a call that ends after its parent, or that its collector marks `"background": true`. Timings alone can't reveal a background call that happens to finish in time, so unmarked it may be blamed.
-- **What about clocks that disagree?** They aren't corrected. A call that seems to start before its parent is blamed only from its parent's start. One that seems to end after its parent, even by a microsecond, is background, and its time goes to the parent.
-- **Was a call waited for if it was still running when the next call on the chain started?** Here it wasn't, since the next call evidently didn't need its answer. That time goes to an earlier sibling or to the parent.
+- **What about clocks that disagree?** They aren't corrected. A call that seems to start before its parent is blamed only from its parent's start. One that seems to end after its parent, even by a microsecond, is background, and its time goes to the parent. The alternative is a tolerance, which would have to be chosen.
+- **Was a call waited for if it was still running when the next call on the chain started?** Here it wasn't, since the next call evidently didn't need its answer. That time goes to an earlier sibling or to the parent, even if the overlap is one microsecond, as two hosts' clocks could make it.
 - **When has a request arrived in full?** Nothing says so, and a missing leaf leaves no trace. A request counts as soon as its calls form one tree, and is worked out again when more arrive.
+- **Should a request be ranked after one of its uploads was refused?** Here it is, on the calls that it has, so a refused call's time goes to its parent. The alternative is to mark it incomplete, which would also drop a sound request for one bad repeat.
+- **Should an absurd duration be refused, or a request be deletable?** Neither is. One root whose start was left at 0 lasts 57 years, and swamps the ranking of all time. About 1,300 with the largest end make every window that has them get 422, for good. The alternative is a longest duration, or a route that deletes a request.
+- **Should a team with over 20,000 operations see its largest?** Here its page gets 422, though its share is still in the ranking of teams. The alternative is to list the largest, and a total for the rest.
+- **Do collectors send large requests a call at a time?** This assumes not. Each upload analyzes its whole request and rewrites its blame, which takes about 0.2 s at 9,000 calls with different operations. The alternative is to analyze later, so that rankings would lag.
 
 ## Rules that always hold
 1. The pieces of a request's waiting chain never overlap, and add up exactly to its duration in microseconds.
 2. A background call gets no blame, and nor does anything that it called.
 3. No call is blamed for time when it wasn't running, or when it was waiting for a call of its own.
 4. A request with a missing parent is marked incomplete, and is in no ranking.
-5. The order in which calls arrive makes no difference, and a call that's sent twice counts once.
+5. The order in which calls arrive makes no difference, and a call that's sent twice counts once. That's unless an upload gets 409, since the calls that came first then stay.
 6. In a ranking of any window, the teams' delays add up to the time that viewers waited.
 7. Only collectors and admins upload timings, and only engineers and admins read them.
 8. Of two siblings that were ever running at once, at most one is blamed.
@@ -27,10 +31,11 @@
 - A request has at most 10,000 calls, and an upload at most 16 MiB. The ids and names of requests, calls, teams, operations and releases have 1 to 200 bytes, and are compared exactly. A request's id has no slash.
 - A team's name goes in a path, so an upload gets 400 if one has a control character, or is `.` or `..`, alone or between slashes, backslashes or semicolons. No name may have a NUL.
 - A request starts when its root does. While it's incomplete or invalid, it's listed and counted as excluded at its earliest call's start, so a late call can move it to another window.
-- A window includes its `from` and not its `to`. A request that starts at the moment of a release is after it, and a release's windows take no account of other releases.
+- Times are cut to whole microseconds. A window includes its `from` and not its `to`. A request that starts at the moment of a release is after it, and a release's windows take no account of other releases.
 - A server works on six rankings or comparisons at once, and three for one account. The rest wait, and each has 30 s in all.
 - Teams aren't registered. One with no blame isn't listed in a ranking, and its own page shows a share of zero, as a misspelled name's does.
 - Percentages are rounded one by one, so they may not add up to exactly 100.
 - A window whose total wait doesn't fit in 63 bits gets 422. So does one with over 20,000 teams, or operations of one team, to rank.
 - Issuing a token waits for the transactions that are using the last one. Any other call that's under way with it gets 401.
+- ADMIN_TOKEN is account 1's, and only a change of that setting ends it. A token that was issued to account 1 outlasts such a change. Accounts can't be listed or deleted, so to shut one out, issue a token and discard it.
 - Timings are kept forever.

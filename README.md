@@ -41,14 +41,14 @@ Callers send a bearer token. An admin, such as the holder of ADMIN_TOKEN, may ca
 | `GET /releases/:id/teams?hours=24` | engineer | Each team's share for that long `before` and `after` the release, and the `change`, worst first |
 | `GET /releases/:id/teams/:team?hours=24` | engineer | The same for one team and its operations |
 | `POST /accounts` | admin | Adds an account with a `name` and a `role` |
-| `POST /accounts/:id/token` | admin | Issues its token, and ends the last one |
+| `POST /accounts/:id/token` | admin | Issues its token, and ends the last one that was issued. It doesn't end ADMIN_TOKEN |
 | `GET /healthz` | none | Says whether the server is up |
 
 A share has its total `delay_us`, its `mean_us` per complete request in the window, and its `percent` of the time that viewers waited. Requests and releases are listed 100 at a time: pass a page's `next` as `after`.
 
 ## What's proved
 Of the chain that's shown and saved, for any calls that are read from the database:
-- A request is complete exactly when it has one root, and every call's parents lead to that. It's incomplete exactly when a parent is missing. Unless it's complete, it has no chain and no blame.
+- A request is complete exactly when it has one root, and every call's parents lead to that. It's incomplete exactly when a parent is missing, and lists just the missing ones. Unless it's complete, it has no chain and no blame, and starts with its earliest call.
 - A complete request's start and duration are its root's. The pieces of its chain never overlap, lie within the request, and add up exactly to its duration.
 - Each piece has the id, team and operation of one of the request's calls. All through the piece, the viewer was waiting for that call, and it was running and not waiting for a call of its own. src/blame.stet defines that, ties included, and only one call can fit it at a time.
 - No piece is blamed on a call that was marked as background or outlived its parent, or on anything below one. The root's own mark is ignored.
@@ -59,10 +59,15 @@ Of the chain that's shown and saved, for any calls that are read from the databa
 Of an upload:
 - Given the stored calls and the uploaded ones, those picked to be added are exactly the ones that aren't stored yet, each once. A contradiction is found exactly when two different calls share an id.
 - In one transaction, it asks for its request's lock, then reads that request's calls, and only then saves. What it passes to be saved is the analysis of those calls and the added ones. No other code calls the functions in src/access.stet that let timings be written.
+- It's only acknowledged once all of its new calls have been passed to be saved, and its receipt counts them.
 
 Of a report, given the totals and delays that the database returns:
 - A mean and a percentage are their totals' ratio, rounded to the nearest. A change is the share after less the share before, and is absent exactly when a side has no requests.
-- A release's comparison lists each name from either side once, and each side's delay is that name's own.
+- A release's comparison lists each name from either side once, and no other. Each side's delay is that name's own, and its share is of that side's totals.
+
+Of the routes:
+- Before a transaction takes a table from src/access.stet, it calls the function that checks its caller's token again and holds it.
+- An upload's lock, a report's totals and every read of blame are asked for from inside a queue.
 
 The proofs stop at the SQL and the JSON: they don't know what a statement does, or how a reply is written. They cover calls that return, so they don't rule out a panic or running out of time.
 
@@ -73,7 +78,9 @@ The proofs stop at the SQL and the JSON: they don't know what a statement does, 
 ## What's only tested
 - That the routes pass the right values to the proved functions, and reply with their answers.
 - The statements that lock, save, pick a window and add up the rankings, the order of a report's lines, and the windows around a release. src/arrival.tests sends drawn calls in shuffled, split, repeated and simultaneous uploads, and compares each request, ranking and release comparison with the slow model in src/model.tests.
-- Which parents are listed as missing, and when an incomplete or invalid request is taken to start.
+- That a replaced token is refused, even for a call that was already under way.
+- That the queues are short enough to leave connections for other calls.
+- That a team's name is accepted exactly when its pages can be asked for.
 - That an upload is saved whole or not at all, whatever crashes.
 - Roles. One test finds every route, including any that's added later, and tries it as each role.
-- The largest requests, which test/largest.py sends to the built server.
+- The largest requests, and uploads that race through two servers, which test/largest.py sends to the built program.
