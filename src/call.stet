@@ -71,8 +71,10 @@ pub fn unseen(stored: [Call], uploaded: [Call]) -> List<Call> {
     invariant every earlier in stored { known.has(earlier.id) }
     invariant every earlier in added { known.has(earlier.id) and uploaded.has(earlier) }
 
-    // Each call so far is stored or added, and none is both.
+    // Each call so far is stored or added.
     invariant every earlier in uploaded[..position] { stored.has(earlier) or added.has(earlier) }
+
+    // None is both, and none is added twice.
     invariant if has_distinct_ids(stored) { has_distinct_ids(stored + added) }
 
     if known.get(call.id) is some(earlier) {

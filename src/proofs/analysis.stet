@@ -25,8 +25,8 @@ proof fn spares_siblings(waits: [Wait], calls: [Call]) {
   } by {
     if waits.first_where(wait => wait.call_id == a.id) is some(of_a)
         and waits.first_where(wait => wait.call_id == b.id) is some(of_b) {
-      named_is_to_blame(of_a, calls, a, of_a.start_us)
-      named_is_to_blame(of_b, calls, b, of_b.start_us)
+      named_is_to_blame(of_a, calls, a, of_a.start_us)  // `a` was to blame as its wait began.
+      named_is_to_blame(of_b, calls, b, of_b.start_us)  // So was `b`.
 
       // So both would have held up the viewer.
       blame.only_one_sibling_holds_up(calls, a, of_a.start_us, b, of_b.start_us)
