@@ -66,7 +66,7 @@ Of a report, given the totals and delays that the database returns:
 - A release's comparison lists each name from either side once, and no other. Each side's delay is that name's own, and its share is of that side's totals.
 
 Of the routes:
-- Before a transaction takes a table from src/access.stet, it calls the function that checks its caller's token again and holds it.
+- A route gets a table from src/access.stet only after it has called `hold_token` in the same transaction. Each table has its own claim, so a new one needs another.
 - An upload's lock, a report's totals and every read of blame are asked for from inside a queue.
 
 The proofs stop at the SQL and the JSON: they don't know what a statement does, or how a reply is written. They cover calls that return, so they don't rule out a panic or running out of time.
@@ -78,7 +78,7 @@ The proofs stop at the SQL and the JSON: they don't know what a statement does, 
 ## What's only tested
 - That the routes pass the right values to the proved functions, and reply with their answers.
 - The statements that lock, save, pick a window and add up the rankings, the order of a report's lines, and the windows around a release. src/arrival.tests sends drawn calls in shuffled, split, repeated and simultaneous uploads, and compares each request, ranking and release comparison with the slow model in src/model.tests.
-- That a replaced token is refused, even for a call that was already under way.
+- That `hold_token` refuses a replaced token, even for a call that was already under way.
 - That the queues are short enough to leave connections for other calls.
 - That a team's name is accepted exactly when its pages can be asked for.
 - That an upload is saved whole or not at all, whatever crashes.
