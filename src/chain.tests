@@ -50,6 +50,44 @@ test "a call that took no time has no piece, and hides no sibling" {
   expect chain_of([timed("root", none, 7, 7), timed("a", "root", 0, 7)]) == ""
 }
 
+// A start that takes 100 ms, which is long enough to show the allowance for clocks.
+fn under_player(calls: List<Call>) -> Text { chain_of(calls + [timed("player", none, 0, 100_000)]) }
+
+test "a call that ends up to 10 ms after its parent is blamed until its parent's end" {
+  drm = timed("drm", "player", 40_000, each(100_001, 110_000))
+  expect under_player([drm]) == "player 0-40000, drm 40000-100000"
+  expect under_player([in_background(drm)]) == "player 0-100000"
+  expect under_player([timed("drm", "player", 40_000, 110_001)]) == "player 0-100000"
+}
+
+test "a call that ends just after the next one starts is blamed until then" {
+  calls = [timed("cdn", "player", 0, 40_050), timed("drm", "player", 40_000, 95_000)]
+  expect under_player(calls) == "cdn 0-40000, drm 40000-95000, player 95000-100000"
+}
+
+test "the nearest end wins, and of two that are equally near, the earlier" {
+  calls: List<Call> = [timed("cdn", "player", 0, 39_000), timed("drm", "player", 40_000, 95_000)]
+  expect under_player(calls + [timed("artwork", "player", 0, 41_000)])
+    == "cdn 0-39000, player 39000-40000, drm 40000-95000, player 95000-100000"
+  expect under_player(calls + [timed("artwork", "player", 0, 40_999)])
+    == "artwork 0-40000, drm 40000-95000, player 95000-100000"
+}
+
+test "a call has to be late by less than half of its length" {
+  expect under_player([timed("log", "player", 96_000, 104_000)]) == "player 0-100000"
+  expect under_player([timed("log", "player", 95_999, 104_000)])
+    == "player 0-95999, log 95999-100000"
+}
+
+test "a late call's children are chosen from its recorded end, and cut off with it" {
+  calls = [timed("drm", "player", 40_000, 108_000), timed("keys", "drm", 60_000, 116_000)]
+  expect under_player(calls) == "player 0-40000, drm 40000-60000, keys 60000-100000"
+}
+
+test "a background call may run for hours" {
+  expect under_player([timed("heartbeat", "player", 50_000, 7_200_000_000)]) == "player 0-100000"
+}
+
 test "calls may nest to any depth" {
   var calls: List<Call> = [timed("0", none, 0, 20_000)]
   for depth in 1..10_000 {
