@@ -1,5 +1,6 @@
-import ./call { Sketch, in_background, sketched, timed }
-import ./model { blamed_by_model }
+import random { Rng }
+import ./call { Name, Sketch, in_background, sketched, timed }
+import ./model { blamed_at }
 
 fn chain_of(calls: [Call]) -> Text {
   assembled = tree.assemble(calls)
@@ -97,14 +98,81 @@ test "calls may nest to any depth" {
   expect waiting_chain(tree.assemble(calls)).size == 19_999
 }
 
-test "each microsecond is blamed as the model has it" (sketches: List<Sketch>) {
-  calls = sketched(sketches)
+// Finds whom the chain blames for each of these times.
+fn blamed_ids(calls: [Call], times_us: [Int]) -> List<Text> {
   assembled = tree.assemble(calls)
+  pieces = waiting_chain(assembled)
+  times_us.map(time_us => {
+    piece = pieces.first_where(each => each.start_us <= time_us < each.end_us)
+      else panic("the chain has a gap")
+    "{assembled.nodes[piece.node].call.id}"
+  })
+}
 
-  var blamed = List<Call>()
-  for piece in waiting_chain(assembled) {
-    for _ in piece.start_us..piece.end_us { blamed.push(assembled.nodes[piece.node].call) }
+// With ticks of 2.5 or 5 ms, calls are often late by just the allowance, or a microsecond more.
+test "each microsecond is blamed as the model has it" (sketches: List<Sketch>, seed: u64) {
+  var rng = random.new(seed)
+  tick_us = each(1, 2_500, 5_000)
+  calls = sketched(sketches).map(call => {
+    end_us = call.end_us * tick_us + rng.below(2)
+    Call { ..copy call, start_us: call.start_us * tick_us, end_us }
+  })
+
+  // Blame can only change hands when a call starts or ends.
+  root = calls[0]
+  times_us = List
+    .filled_by(3 * 13, i => i / 3 * tick_us + i % 3 - 1)
+    .filter(time_us => root.start_us <= time_us < root.end_us)
+  expect blamed_ids(calls, times_us)
+    == times_us.map(time_us => "{blamed_at(calls, root, time_us).id}")
+}
+
+// Adds a call that waits for each of its children in turn, often with no pause between them, and
+// returns its end. Every call is listed after those that it made.
+fn draw_call(
+  edit rng: Rng,
+  edit calls: List<Call>,
+  id: Name,
+  parent_id: Name?,
+  start_us: Int,
+) -> Int {
+  var now_us = start_us
+  children = if id.size < 4 { rng.below(4) } else { 0 }
+  for child in 0..children {
+    now_us += rng.below(2) * rng.below(30_000)
+    now_us = draw_call(edit rng, edit calls, "{id}{child}", id, now_us)
   }
 
-  expect blamed == blamed_by_model(calls, calls[0], calls[0].start_us)
+  now_us += if children == 0 {
+    20_001 + rng.below(50_000)
+  } else {
+    rng.below(2) * rng.below(30_000)
+  }
+
+  calls.push(timed(id, parent_id, start_us, now_us))
+  now_us
+}
+
+// This knows who really kept the viewer waiting, so it needs neither the rule nor the model.
+test "a clock that's a little off moves no more blame than its own error" (seed: u64) {
+  var rng = random.new(seed), truth = List<Call>()
+  error_us = each(1, 50, 2_000, 5_000)
+  end_us = draw_call(edit rng, edit truth, "r", none, 100_000)
+
+  recorded = truth.map(call => {
+    off_us = rng.below(2 * error_us + 1) - error_us
+    Call { ..copy call, start_us: call.start_us + off_us, end_us: call.end_us + off_us }
+  })
+
+  edges_us = truth.flat_map(call => [Int(call.start_us), Int(call.end_us)])
+  times_us = edges_us
+    .flat_map(edge_us => [edge_us - error_us - 1, edge_us + error_us + 1])
+    .filter(time_us => 100_000 <= time_us < end_us)
+    .filter(time_us => edges_us.all(edge_us => (time_us - edge_us).abs() > error_us))
+
+  expect blamed_ids(recorded, times_us) == times_us.map(time_us => {
+    innermost = truth.first_where(call => call.start_us <= time_us < call.end_us)
+      else panic("the root is running")
+    "{innermost.id}"
+  })
 }

@@ -3,28 +3,27 @@
 import ./call { Call }
 import ./share { Percent }
 
-// Steps back a microsecond at a time. At each it asks whether a child has just returned, and if so
-// follows that child back to its start. It returns whom each one is blamed on.
-pub fn blamed_by_model(calls: [Call], caller: Call, from_us: Int) -> List<Call> {
-  var blamed = List<Call>(), now: Int = caller.end_us
-  while now > from_us {
-    returned = calls.filter(call => {
+// Walks back from the caller's end, for this one microsecond, and looks at every call at each step.
+pub fn blamed_at(calls: [Call], caller: Call, time_us: Int) -> Call {
+  var moment_us: Int = caller.end_us
+  while time_us < moment_us {
+    qualified = calls.filter(call => {
+      (late_us, length_us) = (call.end_us - moment_us, call.end_us - call.start_us)
       call.parent_id == some(caller.id)
         and not call.background
-        and call.start_us < now
-        and call.end_us == now
+        and length_us > 0
+        and (late_us <= 0 or (late_us <= 10_000 and 2 * late_us < length_us))
     })
 
-    earlier: List<Call> = match returned.min_by(call => (call.start_us, call.id[..])) {
-      some(child) => blamed_by_model(calls, child, max(from_us, child.start_us))
-      none => [caller]
-    }
+    child = qualified.min_by(call => {
+      ((call.end_us - moment_us).abs(), call.end_us, call.start_us, call.id[..])
+    }) else break
 
-    now -= earlier.size
-    blamed = earlier + blamed
+    if child.start_us <= time_us < child.end_us { return blamed_at(calls, child, time_us) }
+    moment_us = child.start_us
   }
 
-  blamed
+  caller
 }
 
 // `blamed` has a call for each microsecond of the wait.
@@ -41,8 +40,9 @@ pub fn verdict(calls: [Call]) -> Verdict {
     return Verdict { status: "invalid", start_us: earliest_us }
   }
 
-  start_us = roots[0].start_us
-  Verdict { status: "complete", start_us, blamed: blamed_by_model(calls, roots[0], start_us) }
+  root = roots[0]
+  blamed = List.filled_by(root.end_us - root.start_us, i => blamed_at(calls, root, root.start_us + i))
+  Verdict { status: "complete", start_us: root.start_us, blamed }
 }
 
 fn family_size(calls: [Call], head: Call) -> Int {
