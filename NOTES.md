@@ -1,9 +1,6 @@
 # Notes
 
 ## Open questions
-- **How is a background call recognized?** The spec doesn't say. Here it's a call that ends after its parent, or that its collector marks `"background": true`. Timings alone can't reveal a background call that happens to finish in time, so unmarked it may be blamed.
-- **What about clocks that disagree?** They aren't corrected. A call that seems to start before its parent is blamed only from its parent's start. One that seems to end after its parent, even by a microsecond, is background, and its time goes to the parent. The alternative is a tolerance, which would have to be chosen.
-- **Was a call waited for if it was still running when the next call on the chain started?** Here it wasn't, since the next call evidently didn't need its answer. That time goes to an earlier sibling or to the parent, even if the overlap is one microsecond, as two hosts' clocks could make it.
 - **When has a request arrived in full?** Nothing says so, and a missing leaf leaves no trace. A request counts as soon as its calls form one tree, and is worked out again when more arrive.
 - **Should a request be ranked after one of its uploads was refused?** Here it is, on the calls that it has, so a refused call's time goes to its parent. The alternative is to mark it incomplete, which would also drop a sound request for one bad repeat.
 - **Should an absurd duration be refused, or a request be deletable?** Neither is. One root whose start was left at 0 lasts 57 years, and swamps the ranking of all time. About 1,300 with the largest end make every window that has them get 422, for good. The alternative is a longest duration, or a route that deletes a request.
@@ -11,17 +8,19 @@
 - **Do collectors send large requests a call at a time?** This assumes not. Each upload analyzes its whole request and rewrites its blame, which takes about 0.2 s at 9,000 calls with different operations. The alternative is to analyze later, so that rankings would lag.
 
 ## Rules that always hold
-1. The pieces of a request's waiting chain never overlap, and add up exactly to its duration in microseconds.
-2. A background call gets no blame, and nor does anything that it called.
+1. The pieces of a request's waiting chain never overlap, add up exactly to its duration in microseconds, and lie within their own calls' recorded times.
+2. A background call gets no blame, and nor does anything that it called. That's one that's marked, or that ends too long after its parent to qualify: by over 10 ms, or by half of its length or more.
 3. No call is blamed for time when it wasn't running, or when it was waiting for a call of its own.
 4. A request with a missing parent is marked incomplete, and is in no ranking.
 5. The order in which calls arrive makes no difference, and a call that's sent twice counts once. That's unless an upload gets 409, since the calls that came first then stay.
 6. In a ranking of any window, the teams' delays add up to the time that viewers waited.
 7. Only collectors and admins upload timings, and only engineers and admins read them.
-8. Of two siblings that were ever running at once, at most one is blamed.
+8. Of two siblings that ran at once for over 10 ms, at most one is blamed.
 9. Once a token has been replaced, no call that was sent with it changes anything, or reads anything newer.
 
 ## Other rules
+- A call that seems to start before its parent is blamed only from its parent's start.
+- A late child isn't waited for after its moment, so its parent can be blamed while it seems to be still running.
 - Of siblings that end together, the one that started first is on the chain, and then the one whose id sorts first.
 - A call that took no time is never on the chain.
 - The root is always waited for, even if it's marked as background.

@@ -2,7 +2,12 @@
 
 An HTTP service on Postgres that finds which calls kept a viewer waiting for a video to start. Collectors upload timing records in any order. The service finds each request's *waiting chain*, ranks teams by their share of the delay, and shows how that changed after a release.
 
-It walks back from the request's end. The child that returned last is the one that was being waited for, so the walk goes into it, and then carries on from that child's start. Time when no child was being waited for is the parent's own. A call that outlives its parent, or is marked as background, is passed over with all that it called. NOTES.md has the finer points.
+It walks back from the request's end, and looks for the child that was waited for at a moment: first the parent's recorded end, and then the recorded start of the child that it last chose. It goes into each child that it chooses. Time when no child was being waited for is the parent's own.
+- A child qualifies if it ended by that moment. Hosts' clocks disagree, so it also does if it ended late by at most 10 ms, and by less than half of its own length. One that's marked as background, or took no time, never does.
+- Of those, the one whose end is nearest to the moment is chosen. If two are equally near, it's the one that ended earlier.
+- A late child, and all that it called, is blamed only up to that moment. Its own children are still chosen from its recorded end.
+
+Recorded times are never changed, and the 10 ms isn't a setting. Larger clock errors still move blame to the parent, and an unmarked background call that ends in time, or within the allowance, can be blamed. NOTES.md has the finer points.
 
 ## Running it
 Build it with `stet build`, and give it a database on Postgres 14 or later. It creates its own tables, and listens on HOST and PORT, or else 127.0.0.1:8080.
@@ -51,8 +56,8 @@ Of the chain that's shown and saved, for any calls that are read from the databa
 - A request is complete exactly when it has one root, and every call's parents lead to that. It's incomplete exactly when a parent is missing, and lists just the missing ones. Unless it's complete, it has no chain and no blame, and starts with its earliest call.
 - A complete request's start and duration are its root's. The pieces of its chain never overlap, lie within the request, and add up exactly to its duration.
 - Each piece has the id, team and operation of one of the request's calls. All through the piece, the viewer was waiting for that call, and it was running and not waiting for a call of its own. src/blame.stet defines that, ties included, and only one call can fit it at a time.
-- No piece is blamed on a call that was marked as background or outlived its parent, or on anything below one. The root's own mark is ignored.
-- Of two siblings that were ever running at once, at most one is blamed, however slow the other was.
+- No piece is blamed on a call that was marked as background or ended too long after its parent to qualify, or on anything below one. The root's own mark is ignored.
+- Of two siblings that ran at once for over 10 ms, at most one is blamed, however slow the other was.
 - The order of the calls never changes which one a microsecond is blamed on.
 - A request's blame for each team and operation is the sum of its pieces on the chain.
 
@@ -78,6 +83,7 @@ The proofs stop at the SQL and the JSON: they don't know what a statement does, 
 ## What's only tested
 - That the routes pass the right values to the proved functions, and reply with their answers.
 - The statements that lock, save, pick a window and add up the rankings, the order of a report's lines, and the windows around a release. src/arrival.tests sends drawn calls in shuffled, split, repeated and simultaneous uploads, and compares each request, ranking and release comparison with the slow model in src/model.tests.
+- That a clock that's off by up to 5 ms moves blame no further than its own error, where calls take turns and last over 20 ms.
 - That `hold_token` refuses a replaced token, even for a call that was already under way.
 - That the queues are short enough to leave connections for other calls.
 - That a team's name is accepted exactly when its pages can be asked for.

@@ -5,34 +5,69 @@ import ./tree { has_several_roots }
 
 part proofs/blame
 
-// The child took some time, wasn't marked as background, and returned before its parent ended.
-pub spec fn could_wait_for(parent: Call, child: Call) -> Bool {
+// Clocks disagree, so a call may end late by up to 10 ms, and by less than half of its length.
+pub spec fn ended_in_time(call: Call, moment_us: Int) -> Bool {
+  late_us = call.end_us - moment_us
+  late_us <= 0 or (late_us <= 10_000 and 2 * late_us < call.end_us - call.start_us)
+}
+
+// The parent could have been waiting for the child until that moment.
+pub spec fn qualifies(parent: Call, child: Call, moment_us: Int) -> Bool {
   child.parent_id == some(parent.id)
     and not child.background
-    and child.start_us < child.end_us <= parent.end_us
+    and child.start_us < child.end_us
+    and ended_in_time(child, moment_us)
 }
 
 pub spec fn wins_tie(call: Call, sibling: Call) -> Bool {
   call.start_us < sibling.start_us or (call.start_us == sibling.start_us and call.id <= sibling.id)
 }
 
-// A child wasn't waited for if it was still running when one that was waited for later started.
-pub spec fn waited_for(calls: [Call], parent: Call, child: Call) -> Bool {
-  decreases max(parent.end_us - child.end_us, 0)
+// The end that's nearer to the moment wins, and then the earlier one.
+pub spec fn is_preferred(call: Call, sibling: Call, moment_us: Int) -> Bool {
+  (own_us, other_us) = ((call.end_us - moment_us).abs(), (sibling.end_us - moment_us).abs())
+  if own_us != other_us { return own_us < other_us }
+  if call.end_us != sibling.end_us { return call.end_us < sibling.end_us }
+  wins_tie(call, sibling)
+}
 
-  could_wait_for(parent, child) and every sibling in calls {
-    if could_wait_for(parent, sibling) {
-      if sibling.end_us == child.end_us {
-        wins_tie(child, sibling)
-      } else {
-        not (sibling.start_us < child.end_us < sibling.end_us
-          and waited_for(calls, parent, sibling))
-      }
-    }
+pub spec fn is_chosen(calls: [Call], parent: Call, child: Call, moment_us: Int) -> Bool {
+  qualifies(parent, child, moment_us) and every sibling in calls {
+    if qualifies(parent, sibling, moment_us) { is_preferred(child, sibling, moment_us) }
   }
 }
 
 pub spec fn is_running(call: Call, time_us: Int) -> Bool { call.start_us <= time_us < call.end_us }
+
+// Walking back from that moment finds the parent waiting for `child` at `time_us`. Each child
+// that's chosen is waited for until its moment at the latest, and its start is the next moment.
+pub spec fn waits_from(
+  calls: [Call],
+  parent: Call,
+  child: Call,
+  time_us: Int,
+  moment_us: Int,
+) -> Bool {
+  claim if result {
+    qualifies(parent, child, moment_us) and is_running(child, time_us)
+  }
+
+  decreases max(moment_us - time_us, 0)
+
+  time_us < moment_us and any chosen in calls {
+    is_chosen(calls, parent, chosen, moment_us)
+      and if time_us < chosen.start_us {
+        waits_from(calls, parent, child, time_us, chosen.start_us)
+      } else {
+        chosen == child and is_running(child, time_us)
+      }
+  }
+}
+
+// The walk starts at the parent's recorded end, even if the parent was itself late.
+pub spec fn waited_for(calls: [Call], parent: Call, child: Call, time_us: Int) -> Bool {
+  waits_from(calls, parent, child, time_us, parent.end_us)
+}
 
 // At that time the viewer was waiting for `call`, through at most `steps` calls above it.
 pub spec fn holds_up_viewer(calls: [Call], call: Call, time_us: Int, steps: Int) -> Bool {
@@ -41,27 +76,29 @@ pub spec fn holds_up_viewer(calls: [Call], call: Call, time_us: Int, steps: Int)
   if not is_running(call, time_us) { return false }
   if call.parent_id is none { return true }
   steps > 0 and any parent in calls {
-    waited_for(calls, parent, call) and holds_up_viewer(calls, parent, time_us, steps - 1)
+    waited_for(calls, parent, call, time_us) and holds_up_viewer(calls, parent, time_us, steps - 1)
   }
 }
 
 // The viewer was waiting for `call`, and it wasn't waiting for a call of its own.
 pub spec fn is_to_blame(calls: [Call], call: Call, time_us: Int) -> Bool {
-  holds_up_viewer(calls, call, time_us, calls.size) and not any child in calls {
-    waited_for(calls, call, child) and is_running(child, time_us)
-  }
+  holds_up_viewer(calls, call, time_us, calls.size)
+    and not any child in calls { waited_for(calls, call, child, time_us) }
 }
 
 // ## What follows from the rule
 
-// This call, or one at most `steps` above it, was marked as background or outlived its parent.
+// This call, or one at most `steps` above it, was marked as background or ended too long after its
+// parent.
 pub spec fn is_in_background(calls: [Call], call: Call, steps: Int) -> Bool {
   decreases steps
 
   any parent in calls {
     call.parent_id == some(parent.id)
       and (call.background
-        or call.end_us > parent.end_us
+        or call.end_us > parent.end_us + 10_000
+        or (call.end_us > parent.end_us
+          and 2 * (call.end_us - parent.end_us) >= call.end_us - call.start_us)
         or (steps > 0 and is_in_background(calls, parent, steps - 1)))
   }
 }
@@ -86,15 +123,22 @@ pub spec fn ran_side_by_side(a: Call, b: Call) -> Bool {
   a.id != b.id
     and a.parent_id is not none
     and a.parent_id == b.parent_id
-    and a.start_us < b.end_us
-    and b.start_us < a.end_us
+    and min(a.end_us, b.end_us) - max(a.start_us, b.start_us) > 10_000
 }
 
-// Of two siblings that were ever running at once, only one can hold up the viewer, at any time.
+// Of two siblings that ran at once for over 10 ms, only one can hold up the viewer, at any time.
 pub proof fn only_one_sibling_holds_up(calls: [Call], a: Call, a_us: Int, b: Call, b_us: Int) {
   require has_distinct_ids(calls), calls.has(a), calls.has(b), ran_side_by_side(a, b)
   claim not (holds_up_viewer(calls, a, a_us, calls.size)
     and holds_up_viewer(calls, b, b_us, calls.size))
+
+  prove every parent in calls {
+    not (waited_for(calls, parent, a, a_us) and waited_for(calls, parent, b, b_us))
+  } by {
+    if waited_for(calls, parent, a, a_us) and waited_for(calls, parent, b, b_us) {
+      waits_take_turns(calls, parent, a, a_us, b, b_us, parent.end_us)
+    }
+  }
 }
 
 // The rule leaves no choice.
@@ -114,7 +158,9 @@ pub proof fn order_is_ignored(a: [Call], b: [Call], call: Call, time_us: Int) {
 
   same_size(a, b)
   same_holdup(a, b, call, time_us, a.size)
-  prove every child in a { waited_for(a, call, child) == waited_for(b, call, child) } by {
-    same_wait(a, b, call, child)
+  prove every child in a {
+    waited_for(a, call, child, time_us) == waited_for(b, call, child, time_us)
+  } by {
+    same_wait(a, b, call, child, time_us, call.end_us)
   }
 }

@@ -1,5 +1,5 @@
 // Finds the chain of calls that a viewer was waiting for.
-import ./blame { is_to_blame, waited_for }
+import ./blame { ended_in_time, is_chosen, is_to_blame, qualifies, waited_for, waits_from }
 import ./call { Call, Micros }
 import ./tree { Node, Tree, calls_in }
 
@@ -12,7 +12,7 @@ pub fn Piece.duration_us(self) -> Int { @end_us - @start_us }
 
 // ## The rules
 
-// Neither this call nor any above it was marked as background, or outlived its parent.
+// Neither this call nor any above it was marked as background, or ended too long after its parent.
 spec fn is_awaited(nodes: [Node], at: Size) -> Bool {
   decreases at
 
@@ -21,7 +21,7 @@ spec fn is_awaited(nodes: [Node], at: Size) -> Bool {
 
   parent < at
     and not nodes[at].call.background
-    and nodes[at].call.end_us <= nodes[parent].call.end_us
+    and ended_in_time(nodes[at].call, nodes[parent].call.end_us)
     and is_awaited(nodes, parent)
 }
 
@@ -61,9 +61,16 @@ pub spec fn follows_rule(nodes: [Node], piece: Piece) -> Bool {
 
 // ## The walk
 
-// Returns the pieces in order of time. The whole wait starts as the root's. The walk then meets the
-// calls' ends from the last to the first, and a call that returned during one of its parent's
-// pieces takes its own time out of that piece.
+// How late a call may seem to end, since hosts' clocks disagree.
+const max_late_us = 10_000
+
+// A piece that may yet be shared with its call's children. The walk next looks for the one that was
+// waited for at `moment_us`. That's a recorded time, so it's past the piece if the call was cut
+// off.
+data Visit { piece: Piece, moment_us: Micros }
+
+// Returns the pieces in order of time. The whole wait starts as the root's, and each child that was
+// waited for takes its own time out of its parent's piece.
 pub fn waiting_chain(tree: Tree) -> List<Piece> {
   claim is_in_sequence(result)
   claim total_us(result) == tree.root().end_us - tree.root().start_us
@@ -77,100 +84,132 @@ pub fn waiting_chain(tree: Tree) -> List<Piece> {
   (nodes, root) = (tree.nodes[..], tree.root())
   if root.duration_us() == 0 { return [] }
 
-  // The walk hasn't passed the open pieces, so they may yet be split. The settled are latest first.
-  var open: List<Piece> = [Piece { node: 0, start_us: root.start_us, end_us: root.end_us }]
+  // The open pieces are earliest first, and the settled are latest first.
+  whole = Piece { node: 0, start_us: root.start_us, end_us: root.end_us }
+  var open: List<Visit> = [Visit { piece: whole, moment_us: root.end_us }]
   var settled = List<Piece>()
 
-  order = last_to_end_first(nodes)
-  for step, at in order {
+  candidates = candidates_by_parent(nodes)
+  while open.pop() is some(visit) {
     // After every step, the pieces cover the whole request without overlapping.
     invariant is_divided(open, settled)
-    invariant total_us(open) + total_us(settled) == root.end_us - root.start_us
-    invariant every piece in open { is_right_so_far(nodes, order[..step], piece) }
-    invariant every piece in settled { is_right_so_far(nodes, order[..step], piece) }
-    invariant every piece in open { is_on_track(nodes, piece) }
-    invariant every piece in settled { is_on_track(nodes, piece) }
-    invariant if step < order.size {
-      every piece in settled { nodes[order[step]].call.end_us <= piece.start_us }
-    }
+    invariant open.sum(each => each.piece.end_us - each.piece.start_us) + total_us(settled)
+      == root.end_us - root.start_us
+    invariant every each in open { is_on_track(nodes, each) }
+    invariant every piece in settled { is_right(nodes, piece) }
 
-    node = nodes[at]
-    settle_from(node.call.end_us, edit open, edit settled)
-    if open.last() is some(last) and was_waiting_for(last, node) {
-      proof was_waited_for(tree, last, at)
-      split_last(edit open, at, node.call)
+    if candidates.get(some(visit.piece.node)) is some(children)
+        and choose(nodes, children, visit.moment_us) is some(at) {
+      proof nearest_is_chosen(tree, visit, children, at)
+      split(tree, visit, at, edit open, edit settled)
+    } else {
+      proof keeps_rest(tree, visit)
+      settled.push(visit.piece)
     }
   }
 
-  settle_from(0, edit open, edit settled)
-  prove every piece in settled {
-    every child in nodes { not hides_wait(piece, child) }
-  }
-
-  prove every piece in settled { follows_rule(nodes, piece) } by { ends_up_right(tree, piece) }
   settled.reverse()
   settled
 }
 
 // `open`, followed by `settled` in reverse, is in sequence.
-spec fn is_divided(open: [Piece], settled: [Piece]) -> Bool {
-  is_in_sequence(open)
+spec fn is_divided(open: [Visit], settled: [Piece]) -> Bool {
+  (every later in 0..open.size {
+    every earlier in 0..later { open[earlier].piece.end_us <= open[later].piece.start_us }
+  })
     and (every earlier in 0..settled.size {
       every later in 0..earlier { settled[earlier].end_us <= settled[later].start_us }
     })
     and every earlier in open {
-      every later in settled { earlier.end_us <= later.start_us }
+      every later in settled { earlier.piece.end_us <= later.start_us }
     }
 }
 
-spec fn is_right_so_far(nodes: [Node], met: [Size], piece: Piece) -> Bool {
-  is_fair(nodes, piece) and every at in met { at < nodes.size and not hides_wait(piece, nodes[at]) }
-}
+fn is_candidate(call: Call) -> Bool { not call.background and call.duration_us() > 0 }
 
-// Calls that end together keep the tree's order, so a parent is met before its children.
-fn last_to_end_first(nodes: [Node]) -> List<Size> {
-  claim every at in result { at < nodes.size }
-  claim every at in 0..nodes.size { result.has(at) }
-  claim every j in 0..result.size {
-    every i in 0..j {
-      nodes[result[i]].call.end_us > nodes[result[j]].call.end_us
-        or (nodes[result[i]].call.end_us == nodes[result[j]].call.end_us and result[i] <= result[j])
-    }
+// The positions of the calls that could be waited for, with each parent's in order of their ends.
+fn candidates_by_parent(nodes: [Node]) -> Map<Size?, List<Size>> {
+  claim every at in 0..nodes.size {
+    if is_candidate(nodes[at].call) { result.has(nodes[at].parent) }
   }
+
+  claim every parent, children in result { are_candidates(nodes, parent, children) }
 
   positions: List<Size> = List.filled_by(nodes.size, at => at)
-  positions.sorted_by(at => (-nodes[at].call.end_us, at))
-}
-
-fn was_waiting_for(piece: Piece, child: Node) -> Bool {
-  call = child.call
-  if call.background or call.duration_us() == 0 { return false }
-  child.parent == some(piece.node) and piece.start_us < call.end_us <= piece.end_us
-}
-
-// Settles the pieces that start at `time_us` or later.
-fn settle_from(time_us: Micros, edit open: List<Piece>, edit settled: List<Piece>) {
-  proved require is_divided(open, settled)
-  claim is_divided(open, settled)
-  claim total_us(open) + total_us(settled) == total_us(old open) + total_us(old settled)
-  claim if open.last() is some(last) { last.start_us < time_us }
-  claim every piece in open { (old open).has(piece) }
-  claim every piece in settled {
-    (old settled).has(piece) or ((old open).has(piece) and time_us <= piece.start_us)
+  sorted =
+    positions.filter(at => is_candidate(nodes[at].call)).sorted_by(at => nodes[at].call.end_us)
+  prove is_by_end(nodes, sorted)
+  prove every at in 0..nodes.size { sorted.has(at) == is_candidate(nodes[at].call) } by {
+    prove positions[at] == at
   }
 
-  while open.last() is some(last) and last.start_us >= time_us {
-    settled.push(last)
-    _ = open.pop()
+  groups = sorted.group_by(at => nodes[at].parent)
+  prove every parent, children in groups { are_candidates(nodes, parent, children) } by {
+    prove children == sorted.filter(at => nodes[at].parent == parent)
   }
+
+  groups
 }
 
-// Gives `child` the part of the last piece for which it was running.
-fn split_last(edit open: List<Piece>, at: Size, child: Call) {
-  whole = open.pop() else panic("there is a piece to split")
-  start_us = max(whole.start_us, child.start_us)
+// Finds which of a call's candidates it was waiting for at that moment.
+fn choose(nodes: [Node], children: [Size], moment_us: Micros) -> Size? {
+  proved require is_by_end(nodes, children), every at in children { is_candidate(nodes[at].call) }
+  claim if result is some(at) {
+    is_nearest(nodes, children, at, moment_us)
+  } else {
+    every at in children { not ended_in_time(nodes[at].call, moment_us) }
+  }
 
-  if whole.start_us < start_us { open.push(Piece { ..whole, end_us: start_us }) }
-  open.push(Piece { node: at, start_us, end_us: child.end_us })
-  if child.end_us < whole.end_us { open.push(Piece { ..whole, start_us: child.end_us }) }
+  // The last child to end on time qualifies, so none that ended further away can be chosen. Leaving
+  // those out keeps a call with thousands of children from taking quadratic time.
+  on_time = count_ended_by(nodes, children, moment_us)
+  reach_us = if on_time == 0 {
+    max_late_us
+  } else {
+    moment_us - nodes[children[on_time - 1]].call.end_us
+  }
+
+  from = count_ended_by(nodes, children, moment_us - reach_us - 1)
+  to = count_ended_by(nodes, children, moment_us + min(reach_us, max_late_us))
+
+  // Siblings' positions are in the order that breaks ties.
+  children[from..to]
+    .filter(at => 2 * (nodes[at].call.end_us - moment_us) < nodes[at].call.duration_us())
+    .min_by(at => ((nodes[at].call.end_us - moment_us).abs(), nodes[at].call.end_us, at))
+}
+
+fn count_ended_by(nodes: [Node], children: [Size], time_us: Int) -> Size {
+  proved require is_by_end(nodes, children)
+  claim result <= children.size
+  claim every i in 0..children.size { (i < result) == (nodes[children[i]].call.end_us <= time_us) }
+
+  children.partition_point(at => nodes[at].call.end_us <= time_us)
+}
+
+// Gives the child at `at` the part of the piece for which it was running. What follows that is the
+// parent's, and the walk goes on in what comes before.
+fn split(tree: Tree, visit: Visit, at: Size, edit open: List<Visit>, edit settled: List<Piece>) {
+  proved require is_step(tree.nodes, visit, at)
+
+  (piece, child) = (visit.piece, tree.nodes[at].call)
+  start_us = child.start_us.clamp(piece.start_us, piece.end_us)
+  end_us = child.end_us.clamp(piece.start_us, piece.end_us)
+
+  if piece.start_us < start_us {
+    earlier = Visit { piece: Piece { ..piece, end_us: start_us }, moment_us: child.start_us }
+    proof goes_back(tree, visit, at, earlier)
+    open.push(earlier)
+  }
+
+  if start_us < end_us {
+    inner = Visit { piece: Piece { node: at, start_us, end_us }, moment_us: child.end_us }
+    proof goes_in(tree, visit, at, inner)
+    open.push(inner)
+  }
+
+  if end_us < piece.end_us {
+    later = Piece { ..piece, start_us: end_us }
+    proof keeps_gap(tree, visit, at, later)
+    settled.push(later)
+  }
 }

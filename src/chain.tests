@@ -21,8 +21,8 @@ test "the slowest call may not matter at all" {
   expect under_root(calls) == "a 0-50, b 50-100"
 }
 
-test "a call that outlives its parent gets no blame, and nor do its children" {
-  expect under_root([timed("log", "root", 10, 101), timed("disk", "log", 20, 90)]) == "root 0-100"
+test "a call that long outlives its parent gets no blame, and nor do its children" {
+  expect under_root([timed("log", "root", 10, 190), timed("disk", "log", 20, 90)]) == "root 0-100"
   expect under_root([timed("a", "root", 0, 50), timed("log", "a", 20, 90)]) == "a 0-50, root 50-100"
 }
 
@@ -102,6 +102,8 @@ test "calls may nest to any depth" {
 fn blamed_ids(calls: [Call], times_us: [Int]) -> List<Text> {
   assembled = tree.assemble(calls)
   pieces = waiting_chain(assembled)
+  for at in 1..pieces.size { expect pieces[at - 1].node != pieces[at].node }  // None is cut in two.
+
   times_us.map(time_us => {
     piece = pieces.first_where(each => each.start_us <= time_us < each.end_us)
       else panic("the chain has a gap")

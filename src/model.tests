@@ -41,7 +41,8 @@ pub fn verdict(calls: [Call]) -> Verdict {
   }
 
   root = roots[0]
-  blamed = List.filled_by(root.end_us - root.start_us, i => blamed_at(calls, root, root.start_us + i))
+  blamed =
+    List.filled_by(root.end_us - root.start_us, i => blamed_at(calls, root, root.start_us + i))
   Verdict { status: "complete", start_us: root.start_us, blamed }
 }
 
