@@ -48,6 +48,24 @@ test "a request is ranked only while its calls form a tree" {
   })
 }
 
+test "a request of over 10 minutes is accepted, and is invalid and excluded" {
+  with_server(() => {
+    expect send(admin(), "longest", [timed("play", none, 0, 600_000_000)]).text_at("status")
+      == "complete"
+    receipt = send(admin(), "absurd", [timed("play", none, 0, 600_000_001)])
+    expect receipt.status() == 200 and receipt.text_at("status") == "invalid"
+
+    shown = admin().get("/requests/absurd")
+    expect shown.text_at("status") == "invalid" and shown.text_at("flaw") == "too_long"
+    expect shown.int_at("chain.size") == 0
+    expect admin().get("/requests?status=invalid").text_at("items.0.id") == "absurd"
+
+    ranking = admin().get("/teams")
+    expect ranking.int_at("requests") == 1 and ranking.int_at("excluded_requests") == 1
+    expect ranking.int_at("wait_us") == 600_000_000
+  })
+}
+
 test "a team sees which of its operations caused its share" {
   with_server(() => {
     license = labeled(timed("a", "play", 0, 70), "video/drm", "license")
