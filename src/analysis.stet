@@ -67,7 +67,7 @@ spec fn is_named(call: Call, waits: [Wait]) -> Bool {
 
 pub fn analyze(calls: [Call]) -> Analysis {
   require not calls.is_empty()
-  claim (result.status == :complete) == tree.is_sound(calls)
+  claim (result.status == :complete) == (tree.is_sound(calls) and not tree.is_too_long(calls))
   claim (result.status == :incomplete) == tree.has_orphan(calls)
   claim if result.status == :complete {
     result.duration_us is some(duration_us)
@@ -84,6 +84,9 @@ pub fn analyze(calls: [Call]) -> Analysis {
   claim every id: Name { result.missing_parents.has(id) == tree.is_missing(id, calls) }
   claim is_in_sequence(result.chain)
   claim every wait in result.chain { is_deserved(wait, calls) }
+
+  // However absurd its calls' times are, no request adds more than 10 minutes to a ranking.
+  claim result.chain.sum(wait => wait.end_us - wait.start_us) <= 600_000_000
 
   // Whatever the rule says, nobody is blamed for background work, or for a slow call that ran
   // beside the one that was waited for.

@@ -79,6 +79,11 @@ pub spec fn is_sound(calls: [Call]) -> Bool {
   not has_several_roots(calls) and every call in calls { leads_to_root(calls, call, calls.size) }
 }
 
+// Only the root's length counts, since a background call may run for hours.
+pub spec fn is_too_long(calls: [Call]) -> Bool {
+  any call in calls { call.parent_id is none and call.end_us - call.start_us > 600_000_000 }
+}
+
 pub spec fn is_missing(id: Name, calls: [Call]) -> Bool {
   not has_call(calls, id) and any call in calls { call.parent_id == some(id) }
 }
