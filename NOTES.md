@@ -1,11 +1,7 @@
 # Notes
 
 ## Open questions
-- **When has a request arrived in full?** Nothing says so, and a missing leaf leaves no trace. A request counts as soon as its calls form one tree, and is worked out again when more arrive.
-- **Should a request be ranked after one of its uploads was refused?** Here it is, on the calls that it has, so a refused call's time goes to its parent. The alternative is to mark it incomplete, which would also drop a sound request for one bad repeat.
-- **Should an absurd duration be refused, or a request be deletable?** Neither is. One root whose start was left at 0 lasts 57 years, and swamps the ranking of all time. About 1,300 with the largest end make every window that has them get 422, for good. The alternative is a longest duration, or a route that deletes a request.
-- **Should a team with over 20,000 operations see its largest?** Here its page gets 422, though its share is still in the ranking of teams. The alternative is to list the largest, and a total for the rest.
-- **Do collectors send large requests a call at a time?** This assumes not. Each upload analyzes its whole request and rewrites its blame, which takes about 0.2 s at 9,000 calls with different operations. The alternative is to analyze later, so that rankings would lag.
+There are none.
 
 ## Rules that always hold
 1. The pieces of a request's waiting chain never overlap, add up exactly to its duration in microseconds, and lie within their own calls' recorded times.
@@ -17,6 +13,7 @@
 7. Only collectors and admins upload timings, and only engineers and admins read them.
 8. Of two siblings that ran at once for over 10 ms, at most one is blamed.
 9. Once a token has been replaced, no call that was sent with it changes anything, or reads anything newer.
+10. No ranking counts a request of over 10 minutes.
 
 ## Other rules
 - A call that seems to start before its parent is blamed only from its parent's start.
@@ -24,8 +21,11 @@
 - Of siblings that end together, the one that started first is on the chain, and then the one whose id sorts first.
 - A call that took no time is never on the chain.
 - The root is always waited for, even if it's marked as background.
-- A request with several roots or a cycle is invalid, and is in no ranking. If it also lacks a parent, it's incomplete.
+- A request counts as soon as its calls form one tree, since a missing leaf leaves no trace. It's worked out again when more arrive.
+- A request that lacks a parent is incomplete, whatever else is wrong. Otherwise its flaw is the first of `several_roots`, `cycle` and `too_long` that applies. Only the root's length counts, since a background call may run for hours.
 - A stored call never changes. An upload that contradicts one gets 409, and none of that upload is saved.
+- A request stays ranked after one of its uploads is refused, so a refused call's time goes to its parent.
+- Each upload analyzes its whole request at once, so rankings don't lag. That takes about 0.2 s at 9,000 calls with different operations.
 - Uploads to one request take turns, without holding up any others. One whose turn doesn't come within 30 s gets 503, and can be sent again.
 - A request has at most 10,000 calls, and an upload at most 16 MiB. The ids and names of requests, calls, teams, operations and releases have 1 to 200 bytes, and are compared exactly. A request's id has no slash.
 - A team's name goes in a path, so an upload gets 400 if one has a control character, or is `.` or `..`, alone or between slashes, backslashes or semicolons. No name may have a NUL.
@@ -37,4 +37,4 @@
 - A window whose total wait doesn't fit in 63 bits gets 422. So does one with over 20,000 teams, or operations of one team, to rank.
 - Issuing a token waits for the transactions that are using the last one. Any other call that's under way with it gets 401.
 - ADMIN_TOKEN is account 1's, and only a change of that setting ends it. A token that was issued to account 1 outlasts such a change. Accounts can't be listed or deleted, so to shut one out, issue a token and discard it.
-- Timings are kept forever.
+- Timings are kept forever, and requests can't be deleted.

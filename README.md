@@ -38,7 +38,7 @@ Callers send a bearer token. An admin, such as the holder of ADMIN_TOKEN, may ca
 | Route | Role | What it does |
 |-|-|-|
 | `POST /requests/:id/calls` | collector | Adds `calls` to a request. It's safe to send again. Times are microseconds since 1970, the root has no `parent_id`, and `"background": true` marks a call that its parent didn't wait for |
-| `GET /requests/:id` | engineer | Its `status`, and its `chain` if that's `complete`. An `incomplete` request lists its `missing_parents`, and an `invalid` one has several roots or a cycle |
+| `GET /requests/:id` | engineer | Its `status`, and its `chain` if that's `complete`. An `incomplete` request lists its `missing_parents`, and an `invalid` one has the `flaw` `several_roots`, `cycle` or `too_long`, which is a root of over 10 minutes |
 | `GET /requests?status=&min_duration_us=` | engineer | Requests, newest first |
 | `GET /teams?from=&to=` | engineer | Teams, by their delay in the complete requests that started in that window. Its ends are RFC 3339 times, and are optional |
 | `GET /teams/:team?from=&to=` | engineer | One team's share, and its operations |
@@ -53,13 +53,13 @@ A share has its total `delay_us`, its `mean_us` per complete request in the wind
 
 ## What's proved
 Of the chain that's shown and saved, for any calls that are read from the database:
-- A request is complete exactly when it has one root, and every call's parents lead to that. It's incomplete exactly when a parent is missing, and lists just the missing ones. Unless it's complete, it has no chain and no blame, and starts with its earliest call.
+- A request is complete exactly when it has one root, that lasts at most 10 minutes, and every call's parents lead to it. It's `too_long` exactly when the root's length is all that's wrong. It's incomplete exactly when a parent is missing, and lists just the missing ones. Unless it's complete, it has no chain and no blame, and starts with its earliest call.
 - A complete request's start and duration are its root's. The pieces of its chain never overlap, lie within the request, and add up exactly to its duration.
 - Each piece has the id, team and operation of one of the request's calls. All through the piece, the viewer was waiting for that call, and it was running and not waiting for a call of its own. src/blame.stet defines that, ties included, and only one call can fit it at a time.
 - No piece is blamed on a call that was marked as background or ended too long after its parent to qualify, or on anything below one. The root's own mark is ignored.
 - Of two siblings that ran at once for over 10 ms, at most one is blamed, however slow the other was.
 - The order of the calls never changes which one a microsecond is blamed on.
-- A request's blame for each team and operation is the sum of its pieces on the chain.
+- A request's blame for each team and operation is the sum of its pieces on the chain, and is at most 10 minutes in all.
 
 Of an upload:
 - Given the stored calls and the uploaded ones, those picked to be added are exactly the ones that aren't stored yet, each once. A contradiction is found exactly when two different calls share an id.

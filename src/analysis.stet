@@ -13,8 +13,8 @@ pub Status is Json
 pub Status is Row
 
 table status_with(flaw: Flaw) -> Status {
-  :missing_parent          => :incomplete
-  :several_roots or :cycle => :invalid
+  :missing_parent                       => :incomplete
+  :several_roots or :cycle or :too_long => :invalid
 }
 
 // A piece of the waiting chain, with the call that's blamed for it.
@@ -24,7 +24,7 @@ pub data Analysis {
   status: Status,
   flaw: Flaw? = none,
   missing_parents: List<Name> = [],
-  started_at: Moment,  // The root's start, or the earliest call's if they don't form a tree.
+  started_at: Moment,  // The root's start, or the earliest call's unless it's complete.
   duration_us: Micros? = none,
   chain: List<Wait> = [],
 }
@@ -69,6 +69,7 @@ pub fn analyze(calls: [Call]) -> Analysis {
   require not calls.is_empty()
   claim (result.status == :complete) == (tree.is_sound(calls) and not tree.is_too_long(calls))
   claim (result.status == :incomplete) == tree.has_orphan(calls)
+  claim (result.flaw is some(:too_long)) == (tree.is_sound(calls) and tree.is_too_long(calls))
   claim if result.status == :complete {
     result.duration_us is some(duration_us)
       and duration_us == result.chain.sum(wait => wait.end_us - wait.start_us)

@@ -31,6 +31,7 @@ fn draw_calls(edit rng: Rng) -> List<Call> {
   var calls = List<Call>()
   for at in 0..count {
     start_us = base_us + rng.below(if at == 0 { 4 } else { 8 })
+    absurd_us = if rng.below(12) == 0 { 600_000_001 } else { 0 }
     calls.push(Call {
       id: "c{at}",
       parent_id: match rng.below(30) {
@@ -41,7 +42,7 @@ fn draw_calls(edit rng: Rng) -> List<Call> {
       team: names[rng.below(names.size)],
       operation: names[rng.below(names.size)],
       start_us,
-      end_us: start_us + rng.below(if at == 0 { 16 } else { 7 }),
+      end_us: start_us + absurd_us + rng.below(if at == 0 { 16 } else { 7 }),
       background: rng.below(8) == 0,
     })
   }

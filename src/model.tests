@@ -41,6 +41,10 @@ pub fn verdict(calls: [Call]) -> Verdict {
   }
 
   root = roots[0]
+  if root.end_us - root.start_us > 600_000_000 {
+    return Verdict { status: "invalid", start_us: earliest_us }
+  }
+
   blamed =
     List.filled_by(root.end_us - root.start_us, i => blamed_at(calls, root, root.start_us + i))
   Verdict { status: "complete", start_us: root.start_us, blamed }

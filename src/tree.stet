@@ -46,8 +46,11 @@ spec fn is_in_order(calls: [Call]) -> Bool {
 
 pub fn Tree.root(self) -> read Call { @nodes[0].call }
 
-// Why some calls don't form a tree.
-pub type Flaw = missing_parent | several_roots | cycle
+// No viewer waits longer than this, so such a root's times are wrong.
+const max_duration_us = 600_000_000
+
+// Why some calls don't form a tree that can be ranked. The first that applies is reported.
+pub type Flaw = missing_parent | several_roots | cycle | too_long
 pub Flaw is Json
 
 spec fn has_call(calls: [Call], id: Name) -> Bool {
@@ -81,7 +84,9 @@ pub spec fn is_sound(calls: [Call]) -> Bool {
 
 // Only the root's length counts, since a background call may run for hours.
 pub spec fn is_too_long(calls: [Call]) -> Bool {
-  any call in calls { call.parent_id is none and call.end_us - call.start_us > 600_000_000 }
+  any call in calls {
+    call.parent_id is none and call.end_us - call.start_us > 600_000_000
+  }
 }
 
 pub spec fn is_missing(id: Name, calls: [Call]) -> Bool {
@@ -113,10 +118,11 @@ pub fn missing_parents(calls: [Call]) -> List<Name> {
 // The calls' ids have to differ, as the database's key and `call.unseen` see to.
 pub fn assemble(calls: [Call]) -> Tree {
   require not calls.is_empty(), ids_differ(calls)
-  claim succeeds == is_sound(calls)
+  claim succeeds == (is_sound(calls) and not is_too_long(calls))
   claim if succeeds { are_same_calls(calls_in(result.nodes), calls) }
   claim (fails Flaw.missing_parent) == has_orphan(calls)
   claim (fails Flaw.several_roots) == (has_several_roots(calls) and not has_orphan(calls))
+  claim (fails Flaw.too_long) == (is_sound(calls) and is_too_long(calls))
 
   if not missing_parents(calls).is_empty() { fail Flaw.missing_parent }
 
@@ -164,6 +170,8 @@ pub fn assemble(calls: [Call]) -> Tree {
   }
 
   proof all_lead_to_root(calls, nodes)
+  if root.duration_us() > max_duration_us { fail Flaw.too_long }
+
   Tree { nodes }
 }
 

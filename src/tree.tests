@@ -25,6 +25,14 @@ test "calls that are their own ancestors are a cycle, with or without a root" {
   expect assemble([root, timed("a", "b", 0, 1), timed("b", "a", 0, 1)]) fails :cycle
 }
 
+test "a root of over 10 minutes is too long, unless there's another flaw" {
+  root = timed("root", none, 5, 600_000_006)
+  expect assemble([root]) fails :too_long
+  expect assemble([root, timed("a", "lost", 0, 1)]) fails :missing_parent
+  expect assemble([root, timed("a", none, 0, 1)]) fails :several_roots
+  expect assemble([root, timed("a", "a", 0, 1)]) fails :cycle
+}
+
 test "a tree has every call once, whatever their order" (sketches: List<Sketch>, seed: u64) {
   calls = sketched(sketches)
   nodes = assemble(calls).nodes
