@@ -10,7 +10,7 @@ with scenarios
 with Keys, keys.KeyChecks = test_keys()
 
 // Such as "drm_team=75.00 play_team=25.00".
-fn percents(reply: Reply, list: Str = "teams") -> Text {
+pub fn percents(reply: Reply, list: Str = "teams") -> Text {
   List
     .filled_by(reply.int_at("{list}.size"), i => {
       "{reply.text_at("{list}.{i}.name")}={reply.json_at("{list}.{i}.percent")}"
