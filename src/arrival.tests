@@ -50,9 +50,9 @@ fn draw_calls(edit rng: Rng) -> List<Call> {
   calls
 }
 
-data Upload { request_id: Text, calls: List<Call> }
+pub data Upload { request_id: Text, calls: List<Call> }
 
-fn draw_uploads(edit rng: Rng) -> List<Upload> {
+pub fn draw_uploads(edit rng: Rng) -> List<Upload> {
   var uploads = List<Upload>()
   for request in 0..12 {
     var calls = draw_calls(edit rng)
@@ -177,7 +177,13 @@ fn check_sides(reply: Reply, before: Period, after: Period) {
   expect reply.json_at("after") == "\{{totals_json(after)}\}"
 }
 
-fn check_everything(arrived: Map<Text, List<Call>>) {
+// Adds the release that `check_everything` looks around.
+pub fn add_release() {
+  expect admin().post("/releases", `{"name":"v2","released_at":"1970-01-03T00:00:00Z"}`).status()
+    == 201
+}
+
+pub fn check_everything(arrived: Map<Text, List<Call>>) {
   var verdicts = List<Verdict>()
   for id, calls in arrived {
     verdict = model.verdict(calls)
@@ -195,8 +201,7 @@ fn check_everything(arrived: Map<Text, List<Call>>) {
 test "however calls arrive, every report agrees with the model" (seed: u64) {
   set_time_limit(5m)
   with_server(() => {
-    expect admin().post("/releases", `{"name":"v2","released_at":"1970-01-03T00:00:00Z"}`).status()
-      == 201
+    add_release()
 
     var rng = random.new(seed), arrived = Map<Text, List<Call>>()
     uploads = draw_uploads(edit rng)
