@@ -13,7 +13,7 @@ There are none.
 7. Only collectors and admins upload timings, and only engineers and admins read them.
 8. Of two siblings that ran at once for over 10 ms, at most one is blamed.
 9. Once a token has been replaced, no call that was sent with it changes anything, or reads anything newer.
-10. No ranking counts a request of over 10 minutes.
+10. No ranking counts a request of over 10 minutes, and rankings agree with the chains that are shown, whenever the requests were stored.
 
 ## Other rules
 - A call that seems to start before its parent is blamed only from its parent's start.
@@ -25,7 +25,7 @@ There are none.
 - A request that lacks a parent is incomplete, whatever else is wrong. Otherwise its flaw is the first of `several_roots`, `cycle` and `too_long` that applies. Only the root's length counts, since a background call may run for hours.
 - A stored call never changes. An upload that contradicts one gets 409, and none of that upload is saved.
 - A request stays ranked after one of its uploads is refused, so a refused call's time goes to its parent.
-- Each upload analyzes its whole request at once, so rankings don't lag. That takes about 0.2 s at 9,000 calls with different operations.
+- Each upload analyzes its whole request at once, so rankings don't lag behind uploads. That takes about 0.2 s at 9,000 calls with different operations.
 - Uploads to one request take turns, without holding up any others. One whose turn doesn't come within 30 s gets 503, and can be sent again.
 - A request has at most 10,000 calls, and an upload at most 16 MiB. The ids and names of requests, calls, teams, operations and releases have 1 to 200 bytes, and are compared exactly. A request's id has no slash.
 - A team's name goes in a path, so an upload gets 400 if one has a control character, or is `.` or `..`, alone or between slashes, backslashes or semicolons. No name may have a NUL.

@@ -32,6 +32,14 @@ Upload a request, and look at it:
 
 The ranking is drm 55%, cdn 40% and player 5%. The poster was the slowest of the three calls, and gets no blame. The release shows a `change` for each team once there are requests on both sides of it.
 
+## Upgrading
+Requests that were stored before the 10 ms allowance and the 10-minute limit get both rules, with nothing sent again. The server analyzes them again, newest first, for up to 2 s before it listens and then in the background. A restart loses none of that work. Meanwhile:
+- Uploads work as usual, and `GET /requests/:id` already follows the new rules.
+- A ranking or a release's comparison gets 503 with the code `reanalyzing`, until every request from its window's start onward has been done. So recent windows come back first, and the ranking of all time last.
+- `GET /requests` may still list a request of over 10 minutes as `complete`.
+
+A copy of the older build can keep taking uploads, and the new one looks for what it has saved every 5 s. But that keeps reports getting 503, and the older copy's own reports mix the two rules, so stop it once the new one is up.
+
 ## Routes
 Callers send a bearer token. An admin, such as the holder of ADMIN_TOKEN, may call every route.
 
@@ -63,7 +71,7 @@ Of the chain that's shown and saved, for any calls that are read from the databa
 
 Of an upload:
 - Given the stored calls and the uploaded ones, those picked to be added are exactly the ones that aren't stored yet, each once. A contradiction is found exactly when two different calls share an id.
-- In one transaction, it asks for its request's lock, then reads that request's calls, and only then saves. What it passes to be saved is the analysis of those calls and the added ones. No other code calls the functions in src/access.stet that let timings be written.
+- In one transaction, it asks for its request's lock, then reads that request's calls, and only then saves. What it passes to be saved is the analysis of those calls and the added ones. Reanalysis does the same with the stored calls alone. No other code calls the functions in src/access.stet that let timings be written.
 - It's only acknowledged once all of its new calls have been passed to be saved, and its receipt counts them.
 
 Of a report, given the totals and delays that the database returns:
@@ -72,7 +80,8 @@ Of a report, given the totals and delays that the database returns:
 
 Of the routes:
 - A route gets a table from src/access.stet only after it has called `hold_token` in the same transaction. Each table has its own claim, so a new one needs another.
-- An upload's lock, a report's totals and every read of blame are asked for from inside a queue.
+- An upload's lock, a report's totals and every read of blame for a report are asked for from inside a queue.
+- A report asks for a window's delays only after it has passed the check for outdated blame, in the same snapshot.
 
 The proofs stop at the SQL and the JSON: they don't know what a statement does, or how a reply is written. They cover calls that return, so they don't rule out a panic or running out of time.
 
@@ -84,6 +93,7 @@ The proofs stop at the SQL and the JSON: they don't know what a statement does, 
 - That the routes pass the right values to the proved functions, and reply with their answers.
 - The statements that lock, save, pick a window and add up the rankings, the order of a report's lines, and the windows around a release. src/arrival.tests sends drawn calls in shuffled, split, repeated and simultaneous uploads, and compares each request, ranking and release comparison with the slow model in src/model.tests.
 - That a clock that's off by up to 5 ms moves blame no further than its own error, where calls take turns and last over 20 ms.
+- That outdated blame is found and replaced, and that reports are refused until then.
 - That `hold_token` refuses a replaced token, even for a call that was already under way.
 - That the queues are short enough to leave connections for other calls.
 - That a team's name is accepted exactly when its pages can be asked for.

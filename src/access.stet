@@ -1,5 +1,5 @@
 // Who is calling, and which rows they may reach. A statement takes each table from one of these
-// functions, and each asks for a caller whose role has been checked.
+// functions, and each that a route may use asks for a caller whose role has been checked.
 
 import error
 import json { Json }
@@ -148,3 +148,10 @@ Blame is tables.Shared { name = "blame" }
 
 pub fn blame(_: Engineer) -> sql.Rows<Blame> { Blame.rows().read_only() }
 pub fn blame_to_write(_: Collector) -> sql.Writable<Blame, sql.Everyone> { Blame.rows() }
+
+// ## The server's own work
+// Reanalysis has no caller, so main.stet's claims keep other code from using these.
+
+pub fn requests_to_reanalyze() -> sql.Writable<Requests, sql.Everyone> { Requests.rows() }
+pub fn calls_to_reanalyze() -> sql.Rows<Calls> { Calls.rows().read_only() }
+pub fn blame_to_reanalyze() -> sql.Writable<Blame, sql.Everyone> { Blame.rows() }

@@ -101,5 +101,15 @@ pub Migrations is db.Schema {
       "validate_blame_starts",
       "alter table blame validate constraint blame_starts_with_request",
     ),
+    // The default marks the blame that was saved before late calls and absurd durations had rules,
+    // and any that an older build goes on to save. A request with no blame is the same under both.
+    db.step(
+      "add_blame_is_outdated",
+      "alter table blame add is_outdated boolean not null default true",
+    ),
+    db.step(
+      "index_outdated_blame",
+      "create index concurrently if not exists outdated_blame on blame (started_at) where is_outdated",
+    ),
   ]
 }

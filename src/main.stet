@@ -5,6 +5,7 @@ import cores
 import keys
 import settings
 import system
+import tasks
 import server/config
 import server/db { Db, Tx }
 import server/http
@@ -14,6 +15,7 @@ import ./accounts
 import ./analysis
 import ./database
 import ./rankings
+import ./reanalysis
 import ./releases
 import ./requests
 
@@ -31,13 +33,31 @@ claim before requests.save(_, _, id, added, found) inside db.transaction {
   }
 }
 
+// Reanalysis takes the same lock, so it never undoes an upload.
+claim before reanalysis.stored_calls(_, id) inside db.transaction {
+  reanalysis.lock_request(_, id) returned _
+}
+
 // Nothing else can write timings.
 claim never uses access.requests_to_write except [requests.lock_request, requests.save]
 claim never uses access.calls_to_write except [requests.stored_calls, requests.save]
 claim never uses access.blame_to_write except [requests.save]
+claim never uses requests.save_analysis except [requests.save, reanalysis.reanalyze]
+claim never uses access.requests_to_reanalyze except [reanalysis.reanalyze]
+claim never uses access.calls_to_reanalyze except [reanalysis.reanalyze]
+claim never uses access.blame_to_reanalyze except [reanalysis.reanalyze, reanalysis.newest_outdated]
 
-// Whatever is read or written, the caller's token is held by the same transaction. So nothing is
-// done with a token once it has been replaced.
+// No report adds up a window before it has looked for outdated blame, in the same snapshot.
+claim before rankings.team_delays(_, _, window) inside db.snapshot {
+  rankings.require_current(_, _, window) returned _
+}
+
+claim before rankings.operation_delays(_, _, window, _) inside db.snapshot {
+  rankings.require_current(_, _, window) returned _
+}
+
+// Whatever a route reads or writes, the caller's token is held by the same transaction. So nothing
+// is done with a token once it has been replaced.
 claim before access.accounts_for_staff inside db.change { access.hold_token returned _ }
 claim before access.releases inside db.change, db.snapshot { access.hold_token returned _ }
 claim before access.requests inside db.snapshot { access.hold_token returned _ }
@@ -58,6 +78,7 @@ fn add_routes(edit router: http.Router<access.Bearer>) {
   rankings.add_routes(edit router)
   releases.add_routes(edit router)
   router.health("/healthz", () => true)
+  router.background(reanalysis.keep_up)
 }
 
 // HOSTS lists the names that the server answers to, and DATABASE_URL names the database.
@@ -80,6 +101,12 @@ fn main() {
   // lock, in requests.stet.
   var opened = db.open_from_settings(db.all_read_committed())
   opened.migrate<database.Migrations>()
+
+  // This head start spares a small database's callers any refusals after an upgrade. If it fails or
+  // runs out of time, `keep_up` does the rest.
+  with Db = opened {
+    tasks.limit_waits(2s, reanalysis.catch_up) catch _ {}
+  }
 
   // Up to four cores serve requests. They share what's created above, the database's connections
   // and the uploads' queues. Each has its own copy of anything that's created inside `cores.each`.

@@ -51,6 +51,8 @@ pub fn read_totals(edit tx: Tx, engineer: Engineer, window: Window) -> Totals {
     fail error.bad_request("The window ends before it starts.")
   }
 
+  require_current(edit tx, engineer, window)
+
   found = row.required(tx.one<TotalsRow>("""
     select count(*) filter (where status = 'complete') as requests,
       count(*) filter (where status <> 'complete') as excluded_requests,
@@ -65,6 +67,21 @@ pub fn read_totals(edit tx: Tx, engineer: Engineer, window: Window) -> Totals {
   )
 
   Totals { requests: found.requests, excluded_requests: found.excluded_requests, wait_us }
+}
+
+// Outdated blame would disagree with the chains that are shown. Later requests count too, since one
+// that turns out to be too long moves back to its earliest call's start.
+fn require_current(edit tx: Tx, engineer: Engineer, window: Window) {
+  onward = Window { from: window.from }.narrow(access.blame(engineer))
+  outdated = tx.one<Text>(
+    "select request_id from {onward} where is_outdated order by started_at desc limit 1"
+  )
+  if outdated is not none {
+    fail error.with_client_message(
+      error.unavailable(code: "reanalyzing"),
+      "Stored requests are being analyzed again after an upgrade. Ask later, or for a later window.",
+    )
+  }
 }
 
 // A collector that puts an id in each operation's name could otherwise make a reply of any size.

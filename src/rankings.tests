@@ -140,6 +140,7 @@ test "a ranking adds up while uploads are arriving" {
   })
 }
 
+// These rows stand in for the billions of requests that it would take.
 test "a total that's too large for an Int is refused" {
   with_server(() => {
     with db.Pool = db.new_pool(), db.Db = test_db.of_scene() {
@@ -148,7 +149,9 @@ test "a total that's too large for an Int is refused" {
           insert into request select n, 'complete', 'epoch', 9007199254740991
           from generate_series(1, 1025) n
           """)
-        tx.execute("insert into blame select id, 't', 'o', started_at, duration_us from request")
+        tx.execute(
+          "insert into blame select id, 't', 'o', started_at, duration_us, false from request"
+        )
       })
     }
 

@@ -101,20 +101,42 @@ fn stored_calls(edit tx: Tx, collector: Collector, id: Str) -> List<Call> {
   tx.all<Call>("select * from {access.calls_to_write(collector)} where request_id = {id}")
 }
 
-data BlameRow is Row { request_id: Text, culprit: Culprit, started_at: Moment, delay_us: Int }
-
-// A late call can change the whole chain, so `found` replaces the analysis that was saved before.
 fn save(edit tx: Tx, collector: Collector, id: Str, added: [Call], found: Analysis) {
+  claim before save_analysis(_, _, _, saved_id, saved) { saved_id == id and saved == found }
+
   rows = added.map(call => CallRow { request_id: id, call })
   _ = tx.insert_all(access.calls_to_write(collector), rows)
+  save_analysis(
+    edit tx,
+    access.requests_to_write(collector),
+    access.blame_to_write(collector),
+    id,
+    found,
+  )
+}
 
+data BlameRow is Row {
+  request_id: Text,
+  culprit: Culprit,
+  started_at: Moment,
+  delay_us: Int,
+  is_outdated: Bool = false,
+}
+
+// A late call can change the whole chain, so `found` replaces the analysis that was saved before.
+pub fn save_analysis(
+  edit tx: Tx,
+  requests: sql.Writable<access.Requests, sql.Everyone>,
+  blame: sql.Writable<access.Blame, sql.Everyone>,
+  id: Str,
+  found: Analysis,
+) {
   tx.must_change("""
-    update {access.requests_to_write(collector)}
+    update {requests}
     set status = {found.status}, started_at = {found.started_at}, duration_us = {found.duration_us}
     where id = {id}
     """)
 
-  blame = access.blame_to_write(collector)
   tx.execute("delete from {blame} where request_id = {id}")
   _ = tx.insert_all(blame, found.delays().map((culprit, delay_us) => {
     BlameRow { request_id: id, culprit, started_at: found.started_at, delay_us }

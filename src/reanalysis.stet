@@ -1,0 +1,63 @@
+// Analyzes again the requests whose blame was saved under earlier rules.
+import tasks
+import server/db { Tx }
+import server/row
+import ./access
+import ./analysis
+import ./call { Call }
+import ./requests
+
+// A copy of the older build may still be serving, and saving more, so this never stops looking.
+pub fn keep_up() {
+  loop {
+    catch_up()
+    if tasks.sleep(5s) is not :woke { return }
+  }
+}
+
+// The newest go first, since most reports are about them. Each has its own transaction, so that an
+// upload waits for one at most, and a restart loses no work.
+pub fn catch_up() {
+  loop {
+    ids = newest_outdated()
+    if ids.is_empty() { return }
+    for id in Set.of(ids) { db.transaction(tx => reanalyze(edit tx, id)) }
+  }
+}
+
+fn newest_outdated() -> List<Text> {
+  db.all<Text>("""
+    select request_id from {access.blame_to_reanalyze()} where is_outdated
+    order by started_at desc limit 1000
+    """)
+}
+
+fn reanalyze(edit tx: Tx, id: Str) {
+  claim before requests.save_analysis(_, _, _, saved_id, saved) {
+    any stored_calls(_, read_id) returned stored {
+      read_id == saved_id
+        and any analysis.analyze(calls) returned analyzed { calls == stored and analyzed == saved }
+    }
+  }
+
+  lock_request(edit tx, id)
+  found = analysis.analyze(stored_calls(edit tx, id))
+  requests.save_analysis(
+    edit tx,
+    access.requests_to_reanalyze(),
+    access.blame_to_reanalyze(),
+    id,
+    found,
+  )
+}
+
+// This is the lock that the request's uploads take.
+fn lock_request(edit tx: Tx, id: Str) {
+  _ = row.required(
+    tx.one<Text>("select id from {access.requests_to_reanalyze()} where id = {id} for update")
+  )
+}
+
+fn stored_calls(edit tx: Tx, id: Str) -> List<Call> {
+  tx.all<Call>("select * from {access.calls_to_reanalyze()} where request_id = {id}")
+}
