@@ -2,13 +2,14 @@
 import keys
 import random
 import sql
+import tasks
 import server/db
-import server/scenarios { wait }
+import server/scenarios { becomes_true, start, wait }
 import server/test_db
 import ./database { Migrations }
 import ./arrival
-import ./call { Call }
-import ./main { admin, test_keys, with_server }
+import ./call { Call, timed }
+import ./main { admin, hold_lock, test_keys, with_server }
 import ./model
 import ./requests { send }
 import ./rankings { percents }
@@ -48,6 +49,37 @@ test "stored requests are ranked by the new rules, with nothing sent again" {
   })
 }
 
+test "whatever fails during an upgrade, it's finished later" {
+  set_time_limit(5m)
+  test_db.run(
+    main.main,
+    Migrations.steps[..old_steps],
+    autostart: false,
+    inserts: [late_and_absurd],
+    () => {
+      simulate(() => start([]))
+      expect becomes_true(2m, () => admin().get("/teams").end is :status(200))
+      expect percents(admin().get("/teams")) == "drm=55.00 cdn=40.00 player=5.00"
+    },
+  )
+}
+
+const over_one_batch: Sql = """
+  with requests as (insert into request
+    select n, 'complete', 'epoch', 600000001 from generate_series(1, 1001) n),
+  calls as (insert into call
+    select n, 'a', null, 't', 'o', 0, 600000001, false from generate_series(1, 1001) n)
+  insert into blame select n, 't', 'o', 'epoch', 600000001 from generate_series(1, 1001) n
+  """
+
+test "every stored request is analyzed again, however many there are" {
+  set_time_limit(5m)
+  upgrade(over_one_batch, () => {
+    expect becomes_true(1m, () => admin().get("/teams").status() == 200)
+    expect admin().get("/teams").int_at("excluded_requests") == 1001
+  })
+}
+
 // Saves a request's analysis as a copy of the old build would, if it's still running beside the new
 // one. Here the root gets all of the blame, however long it lasted.
 fn save_as_old_build(id: Str, root: Call) {
@@ -66,6 +98,56 @@ fn save_as_old_build(id: Str, root: Call) {
         """)
     })
   }
+}
+
+fn keep_locked(time: Duration) {
+  hold_lock("select id from request where id = 'r' for update", time)
+}
+
+test "until a request is analyzed again, only the reports that it could change are refused" {
+  with_server(() => {
+    root = timed("play", none, 20, 700_000_000)
+    _ = send(admin(), "r", [root, timed("early", "play", 5, 30)])
+    save_as_old_build("r", root)
+
+    earlier = "/teams?to=1970-01-01T00:00:00.000010Z"
+    _ = tasks.all(
+      () => keep_locked(10s),
+      () => {
+        wait(6s)
+        expect admin().get("/teams").text_at("code") == "reanalyzing"
+        expect admin().get(earlier).status() == 503
+        expect admin().get("/requests/r").text_at("flaw") == "too_long"
+
+        expect send(admin().with_timeout(1s), "later", [timed("play", none, 21, 30)]).end
+          is :status(200)
+        expect admin().get("/teams?from=1970-01-01T00:00:00.000021Z").int_at("wait_us") == 9
+      },
+    )
+
+    wait(1s)
+    expect admin().get(earlier).int_at("excluded_requests") == 1
+  })
+}
+
+// The upload asks for the lock before the server next looks for outdated blame, or after.
+test "reanalysis doesn't undo an upload that it races with" {
+  upload_after = each(100ms, 6s)
+  with_server(() => {
+    root = timed("play", none, 0, 100)
+    _ = send(admin(), "r", [root, timed("cdn", "play", 0, 41)])
+    save_as_old_build("r", root)
+    _ = tasks.all(
+      () => keep_locked(10s),
+      () => {
+        wait(upload_after)
+        expect send(admin(), "r", [timed("drm", "play", 40, 95)]).status() == 200
+      },
+    )
+
+    wait(1s)
+    expect percents(admin().get("/teams")) == "drm_team=55.00 cdn_team=40.00 play_team=5.00"
+  })
 }
 
 // The root of calls that the old build found complete, as it did whatever their times were.
