@@ -125,6 +125,17 @@ def try_longest_ranking():
         assert ask(path, status=422)["code"] == "window_too_large"
 
 
+def try_crowded_request():
+    """Each child ends 1 µs after the next starts, so thousands are within 10 ms of every moment."""
+    children = [call(n, 0, 2 * n - 2, 2 * n + 1) for n in range(1, MAX_CALLS)]
+    root = call(0, None, 0, 2 * MAX_CALLS - 2)
+    assert ask("/requests/crowded/calls", {"calls": [root] + children})["status"] == "complete"
+    chain = ask("/requests/crowded")["chain"]
+    assert [(piece["call_id"], piece["end_us"]) for piece in chain] == [
+        (child["id"], child["end_us"] - 1) for child in children
+    ]
+
+
 random.seed(1)
 servers = []
 try:
@@ -136,6 +147,7 @@ try:
     try_racing_uploads()
     check_reports()
     try_longest_ranking()
+    try_crowded_request()
 finally:
     for server in servers:
         server.terminate()
