@@ -33,7 +33,7 @@ Upload a request, and look at it:
 The ranking is drm 55%, cdn 40% and player 5%. The poster was the slowest of the three calls, and gets no blame. The release shows a `change` for each team once there are requests on both sides of it.
 
 ## Upgrading
-Requests that were stored before the 10 ms allowance and the 10-minute limit get both rules, with nothing sent again. The server analyzes them again, newest first, for up to 2 s before it listens and then in the background. A restart loses none of that work. Meanwhile:
+Requests that were stored before the 10 ms allowance and the 10-minute limit get both rules, with nothing sent again. The server analyzes them again, newest first. It spends up to 10 s on a first batch before it listens, and does the rest in the background, at about 700 small requests a second on four cores. A restart keeps what's been done. Meanwhile:
 - Uploads work as usual, and `GET /requests/:id` already follows the new rules.
 - A ranking or a release's comparison gets 503 with the code `reanalyzing`, until every request from its window's start onward has been done. So recent windows come back first, and the ranking of all time last.
 - `GET /requests` may still list a request of over 10 minutes as `complete`.

@@ -105,7 +105,7 @@ fn main() {
   // This head start spares a small database's callers any refusals after an upgrade. If it fails or
   // runs out of time, `keep_up` does the rest.
   with Db = opened {
-    tasks.limit_waits(2s, reanalysis.catch_up) catch _ {}
+    _ = tasks.limit_waits(10s, reanalysis.reanalyze_batch) catch _ {}
   }
 
   // Up to four cores serve requests. They share what's created above, the database's connections

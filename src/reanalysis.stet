@@ -7,22 +7,22 @@ import ./analysis
 import ./call { Call }
 import ./requests
 
+// With six reports running too, this leaves some of the default pool for uploads.
+const max_at_once = 4
+
 // A copy of the older build may still be serving, and saving more, so this never stops looking.
 pub fn keep_up() {
   loop {
-    catch_up()
-    if tasks.sleep(5s) is not :woke { return }
+    if reanalyze_batch() == 0 and tasks.sleep(5s) is not :woke { return }
   }
 }
 
-// The newest go first, since most reports are about them. Each has its own transaction, so that an
-// upload waits for one at most, and a restart loses no work.
-pub fn catch_up() {
-  loop {
-    ids = newest_outdated()
-    if ids.is_empty() { return }
-    for id in Set.of(ids) { db.transaction(tx => reanalyze(edit tx, id)) }
-  }
+// Returns how many requests it did. The newest go first, since most reports are about them. Each
+// has its own transaction, so that an upload waits for one at most, and a restart loses no work.
+pub fn reanalyze_batch() -> Int {
+  ids = Set.of(newest_outdated()).keys()
+  _ = tasks.map(ids, max_at_once, id => db.transaction(tx => reanalyze(edit tx, id)))
+  ids.size
 }
 
 fn newest_outdated() -> List<Text> {
