@@ -73,6 +73,9 @@ claim before rankings.read_totals inside slots.run_when_free { true }
 claim before access.blame inside slots.run_when_free { true }
 
 fn add_routes(edit router: http.Router<access.Bearer>) {
+  // Reanalysis holds no token, so no handler may borrow it.
+  claim never uses reanalysis.reanalyze_batch except [reanalysis.keep_up]
+
   accounts.add_routes(edit router)
   requests.add_routes(edit router)
   rankings.add_routes(edit router)
