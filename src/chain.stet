@@ -139,9 +139,7 @@ fn candidates_by_parent(nodes: [Node]) -> Map<Size?, List<Size>> {
   sorted =
     positions.filter(at => is_candidate(nodes[at].call)).sorted_by(at => nodes[at].call.end_us)
   prove is_by_end(nodes, sorted)
-  prove every at in 0..nodes.size { sorted.has(at) == is_candidate(nodes[at].call) } by {
-    prove positions[at] == at
-  }
+  prove every at in 0..nodes.size { sorted.has(at) == is_candidate(nodes[at].call) }
 
   groups = sorted.group_by(at => nodes[at].parent)
   prove every parent, children in groups { are_candidates(nodes, parent, children) } by {

@@ -2,7 +2,7 @@
 part of blame
 
 // Only one child can be chosen at a moment, so knowing it settles that step of the walk.
-pub proof fn one_step(calls: [Call], parent: Call, chosen: Call, time_us: Int, moment_us: Int) {
+proof fn one_step(calls: [Call], parent: Call, chosen: Call, time_us: Int, moment_us: Int) {
   require has_distinct_ids(calls), calls.has(chosen), is_chosen(calls, parent, chosen, moment_us)
   require time_us < moment_us
   claim every child in calls {
@@ -12,10 +12,6 @@ pub proof fn one_step(calls: [Call], parent: Call, chosen: Call, time_us: Int, m
       } else {
         chosen == child and is_running(child, time_us)
       }
-  }
-
-  prove every other in calls {
-    if is_chosen(calls, parent, other, moment_us) { other == chosen }
   }
 }
 

@@ -108,7 +108,6 @@ proof fn goes_back(tree: Tree, visit: Visit, at: Size, earlier: Visit) {
     can_resume(calls, parent, time_us, earlier.moment_us)
   } by {
     prove can_resume(calls, parent, time_us, visit.moment_us)
-    blame.one_step(calls, parent, tree.nodes[at].call, time_us, visit.moment_us)
   }
 }
 
@@ -118,14 +117,6 @@ proof fn goes_in(tree: Tree, visit: Visit, at: Size, inner: Visit) {
   require inner.piece.node == at, is_during(inner.piece, tree.nodes[at].call)
   require visit.piece.start_us <= inner.piece.start_us, inner.piece.end_us <= visit.piece.end_us
   claim is_on_track(tree.nodes, inner)
-
-  (calls, parent) = (calls_in(tree.nodes), tree.nodes[visit.piece.node].call)
-  prove every time_us in inner.piece.start_us..inner.piece.end_us {
-    is_followed(tree.nodes, at, time_us)
-  } by {
-    prove can_resume(calls, parent, time_us, visit.moment_us)
-    blame.one_step(calls, parent, tree.nodes[at].call, time_us, visit.moment_us)
-  }
 }
 
 // After it ended, the parent was waiting for no other.
@@ -140,7 +131,6 @@ proof fn keeps_gap(tree: Tree, visit: Visit, at: Size, later: Piece) {
   (calls, parent) = (calls_in(tree.nodes), tree.nodes[visit.piece.node].call)
   prove every time_us in later.start_us..later.end_us { is_to_blame(calls, parent, time_us) } by {
     prove can_resume(calls, parent, time_us, visit.moment_us)
-    blame.one_step(calls, parent, tree.nodes[at].call, time_us, visit.moment_us)
     followed_holds_up(tree, later.node, time_us, tree.nodes.size)
   }
 }
@@ -157,11 +147,9 @@ proof fn keeps_rest(tree: Tree, visit: Visit) {
   claim is_right(tree.nodes, visit.piece)
 
   (calls, parent) = (calls_in(tree.nodes), tree.nodes[visit.piece.node].call)
-  prove every child in calls { not qualifies(parent, child, visit.moment_us) }
   prove every time_us in visit.piece.start_us..visit.piece.end_us {
     is_to_blame(calls, parent, time_us)
   } by {
-    prove can_resume(calls, parent, time_us, visit.moment_us)
     followed_holds_up(tree, visit.piece.node, time_us, tree.nodes.size)
   }
 }
