@@ -127,8 +127,8 @@ def try_longest_ranking():
 
 def try_crowded_request():
     """Each child ends 1 µs after the next starts, so thousands are within 10 ms of every moment."""
-    children = [call(n, 0, 2 * n - 2, 2 * n + 1) for n in range(1, MAX_CALLS)]
-    root = call(0, None, 0, 2 * MAX_CALLS - 2)
+    children = [call(n, 0, 3 * n - 3, 3 * n + 1) for n in range(1, MAX_CALLS)]
+    root = call(0, None, 0, 3 * MAX_CALLS - 3)
     assert ask("/requests/crowded/calls", {"calls": [root] + children})["status"] == "complete"
     chain = ask("/requests/crowded")["chain"]
     assert [(piece["call_id"], piece["end_us"]) for piece in chain] == [
