@@ -14,6 +14,10 @@ There are none.
 8. Of two siblings that ran at once for over 10 ms, at most one is blamed.
 9. Once a token has been replaced, no call that was sent with it changes anything, or reads anything newer.
 10. No ranking counts a request of over 10 minutes, and rankings agree with the chains that are shown, whenever the requests were stored.
+11. A report counts a request whole or not at all, and never leaves out a complete request in its window that's as long as one that it counts. Rule 6 holds of the requests that it counts.
+12. For the same window and option, the delays that are listed for a team or operation add up to its delay in the report, and each agrees with its request's chain.
+13. Incomplete and invalid requests affect no percentile, cutoff or list of delays.
+14. While uploads go on, the pages of a list of delays never repeat or skip a request that doesn't change.
 
 ## Other rules
 - A call that seems to start before its parent is blamed only from its parent's start.
@@ -31,10 +35,13 @@ There are none.
 - A team's name goes in a path, so an upload gets 400 if one has a control character, or is `.` or `..`, alone or between slashes, backslashes or semicolons. No name may have a NUL.
 - A request starts when its root does. While it's incomplete or invalid, it's listed and counted as excluded at its earliest call's start, so a late call can move it to another window.
 - Times are cut to whole microseconds. A window includes its `from` and not its `to`. A request that starts at the moment of a release is after it, and a release's windows take no account of other releases.
-- A server works on six rankings or comparisons at once, and three for one account. The rest wait, and each has 30 s in all.
+- A complete request that took no time counts toward percentiles and cutoffs, and is in no list of delays.
+- An empty `slowest=` gets 400, as an empty `team=` does. An empty `min_duration_us=`, `operation=` or `after=` is the same as leaving it out.
+- A later page of delays takes its cutoff from `after`, whichever valid option comes with it. A request that changes between pages may be on both or on neither.
+- A server works on six rankings, comparisons or lists of delays at once, and three for one account. The rest wait, and each has 30 s in all.
 - Teams aren't registered. One with no blame isn't listed in a ranking, and its own page shows a share of zero, as a misspelled name's does.
 - Percentages are rounded one by one, so they may not add up to exactly 100.
-- A window whose total wait doesn't fit in 63 bits gets 422. So does one with over 20,000 teams, or operations of one team, to rank.
+- A report gets 422 if the wait that it counts doesn't fit in 63 bits, or if it has over 20,000 teams, or operations of one team, to rank. A list of delays has neither limit.
 - Issuing a token waits for the transactions that are using the last one. Any other call that's under way with it gets 401.
 - ADMIN_TOKEN is account 1's, and only a change of that setting ends it. A token that was issued to account 1 outlasts such a change. Accounts can't be listed or deleted, so to shut one out, issue a token and discard it.
 - Timings are kept forever, and requests can't be deleted.
