@@ -76,11 +76,17 @@ fn moment(micros: Int) -> Text {
 fn number(name: Str, digits: Str) -> Text { "\"{name}\":{digits}" }
 
 fn totals_json(period: Period) -> Text {
-  [
+  var members: List<Text> = [
     number("requests", "{period.requests}"),
     number("excluded_requests", "{period.excluded}"),
     number("wait_us", "{period.blamed.size}"),
-  ].join(",")
+  ]
+
+  for percent in [50, 90, 99] {
+    if period.percentile(percent) is some(us) { members.push(number("p{percent}_us", "{us}")) }
+  }
+
+  members.join(",")
 }
 
 fn share_json(period: Period, line: Line) -> Text {

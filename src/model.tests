@@ -55,7 +55,7 @@ fn family_size(calls: [Call], head: Call) -> Int {
 }
 
 // The requests that started in some window.
-pub data Period { requests: Int, excluded: Int, blamed: List<Call> }
+pub data Period { requests: Int, excluded: Int, blamed: List<Call>, durations: List<Int> }
 
 pub fn period(verdicts: [Verdict], from_us: Int, to_us: Int) -> Period {
   inside = verdicts.filter(each => from_us <= each.start_us < to_us)
@@ -64,7 +64,15 @@ pub fn period(verdicts: [Verdict], from_us: Int, to_us: Int) -> Period {
     requests,
     excluded: inside.size - requests,
     blamed: inside.flat_map(each => each.blamed),
+    durations: inside.filter(each => each.status == "complete").map(each => each.blamed.size),
   }
+}
+
+// The shortest duration that at least this much of the requests don't exceed.
+pub fn Period.percentile(self, percent: Int) -> Int? {
+  @durations
+    .filter(limit => 100 * @durations.count(each => each <= limit) >= percent * @durations.size)
+    .min()
 }
 
 // A line of a ranking: a whole team, or one of its operations.

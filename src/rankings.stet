@@ -10,6 +10,8 @@ import server/row
 import server/slots
 import server/verbs { Verbs }
 import ./access { Engineer }
+import ./call { Micros }
+import ./percentile { Percentiles, portion }
 import ./share { Delay, Share, Total, Totals }
 
 pub fn add_routes(edit router: http.Router<access.Bearer>) {
@@ -66,7 +68,37 @@ pub fn read_totals(edit tx: Tx, engineer: Engineer, window: Window) -> Totals {
     code: "window_too_large",
   )
 
-  Totals { requests: found.requests, excluded_requests: found.excluded_requests, wait_us }
+  Totals {
+    requests: found.requests,
+    excluded_requests: found.excluded_requests,
+    wait_us,
+    percentiles: Flat(read_percentiles(edit tx, engineer, window, found.requests)),
+  }
+}
+
+fn read_percentiles(edit tx: Tx, engineer: Engineer, window: Window, count: Total) -> Percentiles {
+  if count == 0 { return Percentiles {} }
+
+  places = [portion(50, count), portion(90, count), portion(99, count)]
+  found = durations_at(edit tx, engineer, window, places)
+  Percentiles { p50_us: found[0], p90_us: found[1], p99_us: found[2] }
+}
+
+data Placed is Row { place: Int, duration_us: Micros }
+
+// Returns a duration for each place, among the window's complete requests. They share one sort.
+fn durations_at(edit tx: Tx, engineer: Engineer, window: Window, places: [Int]) -> List<Micros> {
+  found = tx.all<Placed>("""
+    select place, duration_us from (
+      select row_number() over (order by duration_us) as place, duration_us
+      from {window.narrow(access.requests(engineer))} where status = 'complete'
+    ) sorted where place = any({places})
+    """)
+
+  places.map(place => {
+    found.first_where(each => each.place == place)?.duration_us
+      else panic("the requests were counted in this snapshot")
+  })
 }
 
 // Outdated blame would disagree with the chains that are shown. Later requests count too, since one

@@ -56,8 +56,10 @@ test "a release shows how each team's delay changed, whatever the traffic" {
     _ = send(admin(), "partial", [timed("ads", "lost", release_us, release_us + 9000)])
 
     reply = admin().get("/releases/{id}/teams")
-    expect reply.json_at("before") == `{"requests":2,"excluded_requests":0,"wait_us":400}`
-    expect reply.json_at("after") == `{"requests":1,"excluded_requests":1,"wait_us":400}`
+    expect reply.json_at("before")
+      == `{"requests":2,"excluded_requests":0,"wait_us":400,"p50_us":200,"p90_us":200,"p99_us":200}`
+    expect reply.json_at("after")
+      == `{"requests":1,"excluded_requests":1,"wait_us":400,"p50_us":400,"p90_us":400,"p99_us":400}`
     expect reply.int_at("teams.size") == 3
     for i, (name, change) in [
       ("drm", `{"mean_us":250,"percentage_points":50.00}`),
@@ -89,7 +91,8 @@ test "a late root moves its request to the other side of a release" {
       _ = send(admin(), "r{i}", [timed("play", none, at_us + root_us, at_us + root_us + 100)])
       reply = admin().get("/releases/{id}/teams")
       expect reply.json_at(from) == `{"requests":0,"excluded_requests":0,"wait_us":0}`
-      expect reply.json_at(to) == `{"requests":1,"excluded_requests":0,"wait_us":100}`
+      expect reply.json_at(to)
+        == `{"requests":1,"excluded_requests":0,"wait_us":100,"p50_us":100,"p90_us":100,"p99_us":100}`
       expect reply.int_at("teams.size") == 2
       for team in 0..2 { expect reply.int_at("teams.{team}.{to}.delay_us") == 50 }
     }

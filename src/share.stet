@@ -1,6 +1,8 @@
 // The arithmetic of a ranking.
+import format { Flat }
 import json { Json }
 import sql
+import ./percentile { Percentiles }
 
 pub type Percent = Decimal(2)
 pub type Total = Int where it >= 0
@@ -10,6 +12,7 @@ pub data Totals {
   requests: Total,  // The complete ones, which alone are ranked.
   excluded_requests: Total,
   wait_us: Total,
+  percentiles: Flat<Percentiles> = Flat(Percentiles {}),
 }
 
 pub Totals is Json
