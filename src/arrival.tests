@@ -6,7 +6,7 @@ import tasks
 import time
 import server/scenarios { Reply }
 import ./call { Call, Name }
-import ./main { admin, test_keys, with_server }
+import ./main { admin, has_field, test_keys, with_server }
 import ./model { Line, Period, Verdict }
 import ./requests { send }
 
@@ -181,6 +181,17 @@ fn check_release(before: Period, after: Period) {
 fn check_sides(reply: Reply, before: Period, after: Period) {
   expect reply.json_at("before") == "\{{totals_json(before)}\}"
   expect reply.json_at("after") == "\{{totals_json(after)}\}"
+
+  changes = [50, 90, 99].filter_map(percent => {
+    change_us = (try after.percentile(percent)) - (try before.percentile(percent))
+    number("p{percent}_us", "{change_us}")
+  })
+
+  if changes.is_empty() {
+    expect not has_field(reply, "change")
+  } else {
+    expect reply.json_at("change") == "\{{changes.join(",")}\}"
+  }
 }
 
 // Adds the release that `check_everything` looks around.

@@ -1,11 +1,36 @@
 // How shares of the delay differ between two windows.
 import format
 import json { Json }
+import ./percentile { Percentiles }
 import ./share { Delay, Percent, Share, Total, Totals }
 
 // The totals on each side of a release.
 pub data Sides { before: Totals, after: Totals }
 pub Sides is Json
+
+// Positive numbers mean slower starts than before.
+pub data PercentileChange { p50_us: Int, p90_us: Int, p99_us: Int }
+pub PercentileChange is Json
+
+pub fn Sides.change(self) -> PercentileChange? {
+  claim match (@before.percentiles.value, @after.percentiles.value) {
+    (
+      Percentiles { p50_us: some(a50), p90_us: some(a90), p99_us: some(a99) },
+      Percentiles { p50_us: some(b50), p90_us: some(b90), p99_us: some(b99) },
+    ) => result is some(change)
+      and a50 + change.p50_us == b50
+      and a90 + change.p90_us == b90
+      and a99 + change.p99_us == b99
+    else => result is none
+  }
+
+  (before, after) = (@before.percentiles.value, @after.percentiles.value)
+  PercentileChange {
+    p50_us: (try after.p50_us) - (try before.p50_us),
+    p90_us: (try after.p90_us) - (try before.p90_us),
+    p99_us: (try after.p99_us) - (try before.p99_us),
+  }
+}
 
 // Positive numbers mean more delay than before.
 pub data Change { mean_us: Int, percentage_points: Percent }

@@ -6,7 +6,7 @@ import sql
 import tasks
 import server/access_test { Customer }
 import server/db { Schema }
-import server/scenarios { TestClient, anonymous, as_user, wait }
+import server/scenarios { Reply, TestClient, anonymous, as_user, wait }
 import server/test_db
 
 const admin_token: Str = "the admin's token for tests"
@@ -31,6 +31,11 @@ pub fn add_account(role: Role) -> TestClient {
   body = json.object().put("name", role.name).put("role", role).finish()
   id = admin().post("/accounts", body).int_at("id")
   with_token("{role.name}{id}", admin().post("/accounts/{id}/token", "").text_at("token"))
+}
+
+// A null counts as a field, so this is how to tell that one is absent.
+pub fn has_field(reply: Reply, name: Str) -> Bool {
+  json.decode<Map<Text, json.RawJson>>(reply.body).has(name)
 }
 
 // A statement takes none of a test's time, so this is how to make some of the server's slow.

@@ -1,7 +1,8 @@
+import json
 import keys
 import server/scenarios { Reply }
 import ./call { Call, Micros, Name, labeled, timed }
-import ./main { admin, test_keys, with_server }
+import ./main { admin, has_field, test_keys, with_server }
 import ./rankings { percents }
 import ./requests { send }
 
@@ -59,6 +60,24 @@ test "a percentile is exact on each side of a round number of requests" {
       ("102", [51_000, 91_000, 100_000]),
     ] {
       expect percentiles(admin().get("/teams?to=2027-01-15T08:00:00.{to}Z")) == expected
+    }
+  })
+}
+
+fn add_release(at: Str) -> Int {
+  body = json.object().put("name", at).put("released_at", at).finish()
+  admin().post("/releases", body).int_at("id")
+}
+
+test "a release shows how the percentiles changed, once both sides have them" {
+  with_ten_requests(() => {
+    (midway, early) = (add_release("2027-01-15T08:00:05.5Z"), add_release("2027-01-15T08:00:00Z"))
+    for page in ["teams", "teams/drm"] {
+      reply = admin().get("/releases/{midway}/{page}")
+      expect percentiles(reply, "before.") == [100_000, 110_000, 110_000]
+      expect percentiles(reply, "after.") == [200_000, 1_000_000, 1_000_000]
+      expect percentiles(reply, "change.") == [100_000, 890_000, 890_000]
+      expect not has_field(admin().get("/releases/{early}/{page}"), "change")
     }
   })
 }

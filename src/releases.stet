@@ -9,7 +9,7 @@ import server/owned
 import server/row_ids { Id }
 import server/verbs { Verbs }
 import ./access { Engineer, Releases }
-import ./comparison { NamedShift, Shift, Sides }
+import ./comparison { NamedShift, PercentileChange, Shift, Sides }
 import ./rankings { Window }
 
 pub fn add_routes(edit router: http.Router<access.Bearer>) {
@@ -66,7 +66,12 @@ fn look_around(edit tx: Tx, engineer: Engineer, id: Id<Releases>, reach: Reach) 
   Surroundings { release, before, after, sides }
 }
 
-data TeamShifts is Json { release: Release, sides: Flat<Sides>, teams: List<NamedShift> }
+data TeamShifts is Json {
+  release: Release,
+  sides: Flat<Sides>,
+  change: PercentileChange?,
+  teams: List<NamedShift>,
+}
 
 fn compare_teams(engineer: Engineer, id: Id<Releases>, reach: Reach) -> TeamShifts {
   rankings.report(engineer, tx => {
@@ -76,6 +81,7 @@ fn compare_teams(engineer: Engineer, id: Id<Releases>, reach: Reach) -> TeamShif
     TeamShifts {
       release: around.release,
       sides: Flat(around.sides),
+      change: around.sides.change(),
       teams: around.sides.shifts(before, after),
     }
   })
@@ -84,6 +90,7 @@ fn compare_teams(engineer: Engineer, id: Id<Releases>, reach: Reach) -> TeamShif
 data OperationShifts is Json {
   release: Release,
   sides: Flat<Sides>,
+  change: PercentileChange?,
   share: Shift,
   operations: List<NamedShift>,
 }
@@ -101,6 +108,7 @@ fn compare_operations(
     OperationShifts {
       release: around.release,
       sides: Flat(around.sides),
+      change: around.sides.change(),
       share: around.sides.shift(
         before.sum(delay => delay.delay_us),
         after.sum(delay => delay.delay_us),
