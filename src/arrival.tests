@@ -7,7 +7,7 @@ import time
 import server/scenarios { Reply }
 import ./call { Call, Name }
 import ./main { admin, has_field, test_keys, with_server }
-import ./model { Line, Period, Verdict }
+import ./model { Line, Option, Period, Verdict }
 import ./requests { send }
 
 with scenarios
@@ -85,6 +85,9 @@ fn totals_json(period: Period) -> Text {
   for percent in [50, 90, 99] {
     if period.percentile(percent) is some(us) { members.push(number("p{percent}_us", "{us}")) }
   }
+
+  if period.cutoff_us is some(us) { members.push(number("cutoff_us", "{us}")) }
+  if period.faster is some(count) { members.push(number("faster_requests", "{count}")) }
 
   members.join(",")
 }
@@ -165,13 +168,13 @@ fn check_rankings(period: Period, query: Str) {
   }
 }
 
-fn check_release(before: Period, after: Period) {
-  reply = admin().get("/releases/1/teams?hours=1")
+fn check_release(before: Period, after: Period, query: Str) {
+  reply = admin().get("/releases/1/teams?hours=1&{query}")
   check_sides(reply, before, after)
   expect reply.json_at("teams") == shifts_json(before, after, none)
 
   for team in names {
-    own = admin().get("/releases/1/teams/{team}?hours=1")
+    own = admin().get("/releases/1/teams/{team}?hours=1&{query}")
     check_sides(own, before, after)
     expect own.json_at("share") == "\{{shift_json(before, after, Line { team })}\}"
     expect own.json_at("operations") == shifts_json(before, after, team)
@@ -200,7 +203,7 @@ pub fn add_release() {
     == 201
 }
 
-pub fn check_everything(arrived: Map<Text, List<Call>>) {
+pub fn check_everything(arrived: Map<Text, List<Call>>, edit rng: Rng) {
   var verdicts = List<Verdict>()
   for id, calls in arrived {
     verdict = model.verdict(calls)
@@ -208,11 +211,18 @@ pub fn check_everything(arrived: Map<Text, List<Call>>) {
     verdicts.push(verdict)
   }
 
-  before = model.period(verdicts, release_us - hour_us, release_us)
-  after = model.period(verdicts, release_us, release_us + hour_us)
-  check_rankings(model.period(verdicts, 0, 2 * release_us), "")
-  check_rankings(before, "from={moment(release_us - hour_us)}&to={moment(release_us)}")
-  check_release(before, after)
+  (percent, least_us) = (1 + rng.below(100), rng.below(17))
+  check_reports(verdicts, :all, "")
+  check_reports(verdicts, :slowest(percent), "slowest={percent}")
+  check_reports(verdicts, :min_duration_us(least_us), "min_duration_us={least_us}")
+}
+
+fn check_reports(verdicts: [Verdict], option: Option, query: Str) {
+  before = model.period(verdicts, release_us - hour_us, release_us, option)
+  after = model.period(verdicts, release_us, release_us + hour_us, option)
+  check_rankings(model.period(verdicts, 0, 2 * release_us, option), query)
+  check_rankings(before, "from={moment(release_us - hour_us)}&to={moment(release_us)}&{query}")
+  check_release(before, after, query)
 }
 
 test "however calls arrive, every report agrees with the model" (seed: u64) {
@@ -235,7 +245,7 @@ test "however calls arrive, every report agrees with the model" (seed: u64) {
       }
 
       expect known + added.sum() == arrived.values().sum(calls => calls.size)
-      check_everything(arrived)
+      check_everything(arrived, edit rng)
     }
   })
 }

@@ -48,11 +48,11 @@ claim never uses access.calls_to_reanalyze except [reanalysis.reanalyze]
 claim never uses access.blame_to_reanalyze except [reanalysis.reanalyze, reanalysis.newest_outdated]
 
 // No report adds up a window before it has looked for outdated blame, in the same snapshot.
-claim before rankings.team_delays(_, _, window) inside db.snapshot {
+claim before rankings.team_delays(_, _, window, _) inside db.snapshot {
   rankings.require_current(_, _, window) returned _
 }
 
-claim before rankings.operation_delays(_, _, window, _) inside db.snapshot {
+claim before rankings.operation_delays(_, _, window, _, _) inside db.snapshot {
   rankings.require_current(_, _, window) returned _
 }
 

@@ -54,17 +54,46 @@ fn family_size(calls: [Call], head: Call) -> Int {
   1 + calls.filter(call => call.parent_id == some(head.id)).sum(child => family_size(calls, child))
 }
 
-// The requests that started in some window.
-pub data Period { requests: Int, excluded: Int, blamed: List<Call>, durations: List<Int> }
+pub type Option = all | slowest(Int) | min_duration_us(Int)
 
-pub fn period(verdicts: [Verdict], from_us: Int, to_us: Int) -> Period {
+// The requests that started in some window. `durations` has the ones under the cutoff too.
+pub data Period {
+  requests: Int,
+  excluded: Int,
+  blamed: List<Call>,
+  durations: List<Int>,
+  cutoff_us: Int?,
+  faster: Int?,
+}
+
+pub fn period(verdicts: [Verdict], from_us: Int, to_us: Int, option: Option) -> Period {
   inside = verdicts.filter(each => from_us <= each.start_us < to_us)
-  requests = inside.count(each => each.status == "complete")
+  complete = inside.filter(each => each.status == "complete")
+  durations = complete.map(each => each.blamed.size)
+  cutoff_us = cutoff(durations, option)
+  counted = complete.filter(each => each.blamed.size >= (cutoff_us else 0))
   Period {
-    requests,
-    excluded: inside.size - requests,
-    blamed: inside.flat_map(each => each.blamed),
-    durations: inside.filter(each => each.status == "complete").map(each => each.blamed.size),
+    requests: counted.size,
+    excluded: inside.size - complete.size,
+    blamed: counted.flat_map(each => each.blamed),
+    durations,
+    cutoff_us,
+    faster: if option == :all { none } else { complete.size - counted.size },
+  }
+}
+
+fn cutoff(durations: [Int], option: Option) -> Int? {
+  match option {
+    :all => none
+    :min_duration_us(least) => least
+    :slowest(percent) => {
+      var taken = List<Int>()
+      for each in reverse durations.sorted() {
+        if 100 * taken.size < percent * durations.size { taken.push(each) }
+      }
+
+      taken.min()
+    }
   }
 }
 

@@ -1,5 +1,5 @@
-// Where percentiles lie among a window's durations. A place counts from 1, shortest first, and
-// equal durations each have their own.
+// Where percentiles and cutoffs lie among a window's durations. A place counts from 1, shortest
+// first, and equal durations each have their own.
 import json { Json }
 import ./call { Micros }
 
@@ -16,6 +16,14 @@ pub fn portion(percent: WholePercent, count: Int) -> Int {
   claim 100 * (result - 1) < percent * count <= 100 * result
 
   count.mul_div(percent, 100, :ceiling) else never
+}
+
+// The place of the shortest among the slowest requests.
+pub fn cutoff_place(slowest: WholePercent, count: Int) -> Int {
+  require count > 0
+  claim 1 <= result <= count
+
+  count - portion(slowest, count) + 1
 }
 
 expect portion(90, 10) == 9 and portion(99, 10) == 10 and portion(50, 1) == 1

@@ -11,7 +11,7 @@ import server/slots
 import server/verbs { Verbs }
 import ./access { Engineer }
 import ./call { Micros }
-import ./percentile { Percentiles, portion }
+import ./percentile { Percentiles, WholePercent, cutoff_place, portion }
 import ./share { Delay, Share, Total, Totals }
 
 pub fn add_routes(edit router: http.Router<access.Bearer>) {
@@ -45,20 +45,56 @@ fn Window.narrow<T: sql.Named>(self, take rows: sql.Rows<T>) -> sql.Rows<T> {
   rows
 }
 
-// The sum is text, since it may not fit in an Int.
-data TotalsRow is Row { requests: Total, excluded_requests: Total, wait_us: Text }
+// The two ways to ask for slow starts alone. `slowest` is doubly optional so that an empty value
+// can be refused, and isn't taken to mean all of the requests.
+pub data Slow { slowest: WholePercent?? = none, min_duration_us: Micros? = none }
+  where slowest is not some(none), "can't have an empty slowest",
+    slowest is none or min_duration_us is none, "can't have both slowest and min_duration_us"
 
-pub fn read_totals(edit tx: Tx, engineer: Engineer, window: Window) -> Totals {
+pub Slow is http.Query
+
+// Returns none if there's no option, or if there's no request to take a percentage of.
+fn find_cutoff(edit tx: Tx, engineer: Engineer, window: Window, slow: Slow) -> Micros? {
+  some(some(percent)) = slow.slowest else return slow.min_duration_us
+  count = row.required(tx.one<Total>("select count(*) from {counted(engineer, window, none)}"))
+  if count == 0 { return none }
+
+  durations_at(edit tx, engineer, window, [cutoff_place(percent, count)])[0]
+}
+
+// The requests that a report counts.
+fn counted(engineer: Engineer, window: Window, cutoff_us: Micros?) -> sql.Rows<access.Requests> {
+  var rows = window.narrow(access.requests(engineer)).where("status = 'complete'")
+  if cutoff_us is some(least) { rows = rows.where("duration_us >= {least}") }
+  rows
+}
+
+// All of those requests' blame. Only a cutoff needs the join, since no other request has any.
+fn counted_blame(engineer: Engineer, window: Window, cutoff_us: Micros?) -> sql.Rows<access.Blame> {
+  rows = window.narrow(access.blame(engineer))
+  if cutoff_us is none { return rows }
+
+  rows.where("request_id in (select request.id from {counted(engineer, window, cutoff_us)})")
+}
+
+// The sum is text, since it may not fit in an Int.
+data TotalsRow is Row { complete: Total, requests: Total, excluded_requests: Total, wait_us: Text }
+
+pub fn read_totals(edit tx: Tx, engineer: Engineer, window: Window, slow: Slow) -> Totals {
   if window.from is some(from) and window.to is some(to) and to < from {
     fail error.bad_request("The window ends before it starts.")
   }
 
   require_current(edit tx, engineer, window)
 
+  // Only a complete request has a duration.
+  cutoff_us = find_cutoff(edit tx, engineer, window, slow)
+  least_us = cutoff_us else 0
   found = row.required(tx.one<TotalsRow>("""
-    select count(*) filter (where status = 'complete') as requests,
+    select count(*) filter (where status = 'complete') as complete,
+      count(*) filter (where duration_us >= {least_us}) as requests,
       count(*) filter (where status <> 'complete') as excluded_requests,
-      coalesce(sum(duration_us), 0) as wait_us
+      coalesce(sum(duration_us) filter (where duration_us >= {least_us}), 0) as wait_us
     from {window.narrow(access.requests(engineer))}
     """))
 
@@ -72,7 +108,9 @@ pub fn read_totals(edit tx: Tx, engineer: Engineer, window: Window) -> Totals {
     requests: found.requests,
     excluded_requests: found.excluded_requests,
     wait_us,
-    percentiles: Flat(read_percentiles(edit tx, engineer, window, found.requests)),
+    percentiles: Flat(read_percentiles(edit tx, engineer, window, found.complete)),
+    cutoff_us,
+    faster_requests: if slow == Slow {} { none } else { found.complete - found.requests },
   }
 }
 
@@ -84,20 +122,20 @@ fn read_percentiles(edit tx: Tx, engineer: Engineer, window: Window, count: Tota
   Percentiles { p50_us: found[0], p90_us: found[1], p99_us: found[2] }
 }
 
-data Placed is Row { place: Int, duration_us: Micros }
+data Placed is Row { place: Int, duration_us: Micros? }
 
 // Returns a duration for each place, among the window's complete requests. They share one sort.
 fn durations_at(edit tx: Tx, engineer: Engineer, window: Window, places: [Int]) -> List<Micros> {
   found = tx.all<Placed>("""
     select place, duration_us from (
       select row_number() over (order by duration_us) as place, duration_us
-      from {window.narrow(access.requests(engineer))} where status = 'complete'
+      from {counted(engineer, window, none)}
     ) sorted where place = any({places})
     """)
 
   places.map(place => {
     found.first_where(each => each.place == place)?.duration_us
-      else panic("the requests were counted in this snapshot")
+      else panic("the complete requests were counted in this snapshot")
   })
 }
 
@@ -133,19 +171,30 @@ fn unless_too_many(take delays: List<Delay>) -> List<Delay> {
 }
 
 // The longest is first.
-pub fn team_delays(edit tx: Tx, engineer: Engineer, window: Window) -> List<Delay> {
+pub fn team_delays(
+  edit tx: Tx,
+  engineer: Engineer,
+  window: Window,
+  cutoff_us: Micros?,
+) -> List<Delay> {
   unless_too_many(tx.all<Delay>("""
     select team as name, sum(delay_us)::bigint as delay_us
-    from {window.narrow(access.blame(engineer))}
+    from {counted_blame(engineer, window, cutoff_us)}
     group by team order by delay_us desc, name limit {max_names + 1}
     """))
 }
 
 // The longest is first.
-pub fn operation_delays(edit tx: Tx, engineer: Engineer, window: Window, team: Str) -> List<Delay> {
+pub fn operation_delays(
+  edit tx: Tx,
+  engineer: Engineer,
+  window: Window,
+  cutoff_us: Micros?,
+  team: Str,
+) -> List<Delay> {
   unless_too_many(tx.all<Delay>("""
     select operation as name, sum(delay_us)::bigint as delay_us
-    from {window.narrow(access.blame(engineer))} where team = {team}
+    from {counted_blame(engineer, window, cutoff_us)} where team = {team}
     group by operation order by delay_us desc, name limit {max_names + 1}
     """))
 }
@@ -161,19 +210,20 @@ fn ranked(totals: Totals, delays: [Delay]) -> List<Ranked> {
 
 data Ranking is Json { totals: Flat<Totals>, teams: List<Ranked> }
 
-fn rank_teams(engineer: Engineer, window: Window) -> Ranking {
+fn rank_teams(engineer: Engineer, window: Window, slow: Slow) -> Ranking {
   report(engineer, tx => {
-    totals = read_totals(edit tx, engineer, window)
-    Ranking { totals: Flat(totals), teams: ranked(totals, team_delays(edit tx, engineer, window)) }
+    totals = read_totals(edit tx, engineer, window, slow)
+    delays = team_delays(edit tx, engineer, window, totals.cutoff_us)
+    Ranking { totals: Flat(totals), teams: ranked(totals, delays) }
   })
 }
 
 data TeamReport is Json { totals: Flat<Totals>, share: Share?, operations: List<Ranked> }
 
-fn show_team(engineer: Engineer, team: http.WithSlashes, window: Window) -> TeamReport {
+fn show_team(engineer: Engineer, team: http.WithSlashes, window: Window, slow: Slow) -> TeamReport {
   report(engineer, tx => {
-    totals = read_totals(edit tx, engineer, window)
-    delays = operation_delays(edit tx, engineer, window, team.text)
+    totals = read_totals(edit tx, engineer, window, slow)
+    delays = operation_delays(edit tx, engineer, window, totals.cutoff_us, team.text)
     TeamReport {
       totals: Flat(totals),
       share: totals.share(delays.sum(delay => delay.delay_us)),

@@ -10,7 +10,7 @@ import server/row_ids { Id }
 import server/verbs { Verbs }
 import ./access { Engineer, Releases }
 import ./comparison { NamedShift, PercentileChange, Shift, Sides }
-import ./rankings { Window }
+import ./rankings { Slow, Window }
 
 pub fn add_routes(edit router: http.Router<access.Bearer>) {
   router.change("POST /releases", add_release)
@@ -53,14 +53,20 @@ data Reach is http.Query { hours: Hours = 24 }
 // A release, with the windows that meet at it.
 data Surroundings { release: Release, before: Window, after: Window, sides: Sides }
 
-fn look_around(edit tx: Tx, engineer: Engineer, id: Id<Releases>, reach: Reach) -> Surroundings {
+fn look_around(
+  edit tx: Tx,
+  engineer: Engineer,
+  id: Id<Releases>,
+  reach: Reach,
+  slow: Slow,
+) -> Surroundings {
   release = error.found(tx.find<Release>(access.releases(engineer), id))
   (at, length) = (release.released_at, 1h * reach.hours)
   before = Window { from: at - length, to: at }
   after = Window { from: at, to: at + length }
   sides = Sides {
-    before: rankings.read_totals(edit tx, engineer, before),
-    after: rankings.read_totals(edit tx, engineer, after),
+    before: rankings.read_totals(edit tx, engineer, before, slow),
+    after: rankings.read_totals(edit tx, engineer, after, slow),
   }
 
   Surroundings { release, before, after, sides }
@@ -73,11 +79,11 @@ data TeamShifts is Json {
   teams: List<NamedShift>,
 }
 
-fn compare_teams(engineer: Engineer, id: Id<Releases>, reach: Reach) -> TeamShifts {
+fn compare_teams(engineer: Engineer, id: Id<Releases>, reach: Reach, slow: Slow) -> TeamShifts {
   rankings.report(engineer, tx => {
-    around = look_around(edit tx, engineer, id, reach)
-    before = rankings.team_delays(edit tx, engineer, around.before)
-    after = rankings.team_delays(edit tx, engineer, around.after)
+    around = look_around(edit tx, engineer, id, reach, slow)
+    before = rankings.team_delays(edit tx, engineer, around.before, around.sides.before.cutoff_us)
+    after = rankings.team_delays(edit tx, engineer, around.after, around.sides.after.cutoff_us)
     TeamShifts {
       release: around.release,
       sides: Flat(around.sides),
@@ -100,11 +106,24 @@ fn compare_operations(
   id: Id<Releases>,
   team: http.WithSlashes,
   reach: Reach,
+  slow: Slow,
 ) -> OperationShifts {
   rankings.report(engineer, tx => {
-    around = look_around(edit tx, engineer, id, reach)
-    before = rankings.operation_delays(edit tx, engineer, around.before, team.text)
-    after = rankings.operation_delays(edit tx, engineer, around.after, team.text)
+    around = look_around(edit tx, engineer, id, reach, slow)
+    before = rankings.operation_delays(
+      edit tx,
+      engineer,
+      around.before,
+      around.sides.before.cutoff_us,
+      team.text,
+    )
+    after = rankings.operation_delays(
+      edit tx,
+      engineer,
+      around.after,
+      around.sides.after.cutoff_us,
+      team.text,
+    )
     OperationShifts {
       release: around.release,
       sides: Flat(around.sides),

@@ -2,6 +2,7 @@
 import format { Flat }
 import json { Json }
 import sql
+import ./call { Micros }
 import ./percentile { Percentiles }
 
 pub type Percent = Decimal(2)
@@ -9,17 +10,19 @@ pub type Total = Int where it >= 0
 
 // What the requests that started in some window add up to.
 pub data Totals {
-  requests: Total,  // The complete ones, which alone are ranked.
+  requests: Total,  // The complete ones that lasted at least any cutoff, which alone are ranked.
   excluded_requests: Total,
   wait_us: Total,
-  percentiles: Flat<Percentiles> = Flat(Percentiles {}),
+  percentiles: Flat<Percentiles> = Flat(Percentiles {}),  // These ignore the cutoff.
+  cutoff_us: Micros? = none,
+  faster_requests: Total? = none,
 }
 
 pub Totals is Json
 
 pub data Share {
   delay_us: Total,
-  mean_us: Total,  // Over all the window's requests, including those that it didn't delay.
+  mean_us: Total,  // Over all the ranked requests, including those that it didn't delay.
   percent: Percent,
 }
 

@@ -159,7 +159,7 @@ fn old_root(calls: [Call]) -> Call? {
 
 const reports = [
   "/teams", "/teams/c0", "/teams?to=1970-01-03T00:00:00Z", "/teams?from=1970-01-03T00:00:00Z",
-  "/releases/1/teams?hours=1", "/releases/1/teams/c0?hours=1",
+  "/releases/1/teams?hours=1", "/releases/1/teams/c0?hours=1", "/teams?slowest=50",
 ]
 
 test "whatever the old build saved, a report is refused until it agrees with the model" (
@@ -183,7 +183,7 @@ test "whatever the old build saved, a report is refused until it agrees with the
 
     meanwhile = reports.map(path => admin().get(path))
     wait(10s)
-    arrival.check_everything(arrived)
+    arrival.check_everything(arrived, edit rng)
     for i, reply in meanwhile {
       if reply.status() == 503 {
         expect reply.text_at("code") == "reanalyzing"
