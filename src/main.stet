@@ -14,6 +14,7 @@ import ./access { Role }
 import ./accounts
 import ./analysis
 import ./database
+import ./delays
 import ./rankings
 import ./reanalysis
 import ./releases
@@ -80,6 +81,7 @@ fn add_routes(edit router: http.Router<access.Bearer>) {
   requests.add_routes(edit router)
   rankings.add_routes(edit router)
   releases.add_routes(edit router)
+  delays.add_routes(edit router)
   router.health("/healthz", () => true)
   router.background(reanalysis.keep_up)
 }

@@ -88,6 +88,7 @@ test "no route serves a call whose token was replaced while its body was arrivin
       (Role.engineer, "GET", "/requests/r", blank),
       (Role.engineer, "GET", "/teams", blank),
       (Role.engineer, "GET", "/teams/t", blank),
+      (Role.engineer, "GET", "/delays?team=t", blank),
       (Role.engineer, "POST", "/releases", release),
       (Role.engineer, "GET", "/releases", blank),
       (Role.engineer, "GET", "/releases/1/teams", blank),
@@ -123,7 +124,7 @@ test "collectors only upload, engineers don't, and strangers do nothing" {
 
     for path in [
       "/requests", "/requests/r", "/teams", "/teams/t", "/releases", "/releases/1/teams",
-      "/releases/1/teams/t",
+      "/releases/1/teams/t", "/delays?team=drm",
     ] {
       for (client, status) in [(anonymous(), 401), (collector, 403), (engineer, 200)] {
         expect client.get(path).status() == status
@@ -149,7 +150,13 @@ fn set_up_roles(name: Str) -> Customer {
     .put("operation", name)
     .put("start_us", 0)
     .put("end_us", 9)
-  expect collector.post("/requests/{name}/calls", "\{\"calls\":[{call.finish()}]\}").status() == 200
+  upload = "\{\"calls\":[{call.finish()}]\}"
+  for id in ["{name}", "{name}2"] {
+    expect collector.post("/requests/{id}/calls", upload).status() == 200
+  }
+
+  next = engineer.get("/delays?team={name}&limit=1").text_at("next")
+  expect engineer.get("/delays?team={name}&after={next}").status() == 200
 
   release = json.object().put("name", name).put("released_at", "1970-01-01T00:00:00Z").finish()
   expect engineer.post("/releases", release).status() == 201

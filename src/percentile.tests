@@ -154,6 +154,9 @@ test "a request affects no percentile or cutoff until it's complete" {
     expect reply.int_at("excluded_requests") == 1
     expect percentiles(reply) == [120_000, 1_000_000, 5_000_000]
     expect percents(reply) == "player=83.50 drm=15.50 cdn=1.00"
+
+    worst = admin().get("/delays?team=drm&slowest=10")
+    expect worst.int_at("items.size") == 1 and worst.text_at("items.0.id") == "r10"
   })
 }
 

@@ -39,7 +39,7 @@ pub fn report<R>(engineer: Engineer, make: marks.Snapshot<Tx, R, error.Error>) -
 pub data Window { from: Moment? = none, to: Moment? = none }
 pub Window is http.Query
 
-fn Window.narrow<T: sql.Named>(self, take rows: sql.Rows<T>) -> sql.Rows<T> {
+pub fn Window.narrow<T: sql.Named>(self, take rows: sql.Rows<T>) -> sql.Rows<T> {
   if @from is some(from) { rows = rows.where("started_at >= {from}") }
   if @to is some(to) { rows = rows.where("started_at < {to}") }
   rows
@@ -54,7 +54,7 @@ pub data Slow { slowest: WholePercent?? = none, min_duration_us: Micros? = none 
 pub Slow is http.Query
 
 // Returns none if there's no option, or if there's no request to take a percentage of.
-fn find_cutoff(edit tx: Tx, engineer: Engineer, window: Window, slow: Slow) -> Micros? {
+pub fn find_cutoff(edit tx: Tx, engineer: Engineer, window: Window, slow: Slow) -> Micros? {
   some(some(percent)) = slow.slowest else return slow.min_duration_us
   count = row.required(tx.one<Total>("select count(*) from {counted(engineer, window, none)}"))
   if count == 0 { return none }
@@ -63,7 +63,11 @@ fn find_cutoff(edit tx: Tx, engineer: Engineer, window: Window, slow: Slow) -> M
 }
 
 // The requests that a report counts.
-fn counted(engineer: Engineer, window: Window, cutoff_us: Micros?) -> sql.Rows<access.Requests> {
+pub fn counted(
+  engineer: Engineer,
+  window: Window,
+  cutoff_us: Micros?,
+) -> sql.Rows<access.Requests> {
   var rows = window.narrow(access.requests(engineer)).where("status = 'complete'")
   if cutoff_us is some(least) { rows = rows.where("duration_us >= {least}") }
   rows
@@ -81,11 +85,7 @@ fn counted_blame(engineer: Engineer, window: Window, cutoff_us: Micros?) -> sql.
 data TotalsRow is Row { complete: Total, requests: Total, excluded_requests: Total, wait_us: Text }
 
 pub fn read_totals(edit tx: Tx, engineer: Engineer, window: Window, slow: Slow) -> Totals {
-  if window.from is some(from) and window.to is some(to) and to < from {
-    fail error.bad_request("The window ends before it starts.")
-  }
-
-  require_current(edit tx, engineer, window)
+  check_window(edit tx, engineer, window)
 
   // Only a complete request has a duration.
   cutoff_us = find_cutoff(edit tx, engineer, window, slow)
@@ -137,6 +137,14 @@ fn durations_at(edit tx: Tx, engineer: Engineer, window: Window, places: [Int]) 
     found.first_where(each => each.place == place)?.duration_us
       else panic("the complete requests were counted in this snapshot")
   })
+}
+
+pub fn check_window(edit tx: Tx, engineer: Engineer, window: Window) {
+  if window.from is some(from) and window.to is some(to) and to < from {
+    fail error.bad_request("The window ends before it starts.")
+  }
+
+  require_current(edit tx, engineer, window)
 }
 
 // Outdated blame would disagree with the chains that are shown. Later requests count too, since one

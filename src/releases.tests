@@ -150,7 +150,13 @@ test "however many reports are slow, the same caller's other calls are served" {
   crowd = each(80, 600)
   with_server(() => {
     id = record("v2")
-    paths: List<Text> = ["/teams", "/teams/t", "/releases/{id}/teams", "/releases/{id}/teams/t"]
+    paths: List<Text> = [
+      "/teams",
+      "/teams/t",
+      "/releases/{id}/teams",
+      "/releases/{id}/teams/t",
+      "/delays?team=t",
+    ]
     _ = tasks.all(
       () => hold_lock("lock table blame", 10s),
       () => tasks.map_index(crowd, i => {

@@ -117,6 +117,7 @@ test "until a request is analyzed again, only the reports that it could change a
         wait(6s)
         expect admin().get("/teams").text_at("code") == "reanalyzing"
         expect admin().get(earlier).status() == 503
+        expect admin().get("/delays?team=nobody").text_at("code") == "reanalyzing"
         expect admin().get("/requests/r").text_at("flaw") == "too_long"
 
         expect send(admin().with_timeout(1s), "later", [timed("play", none, 21, 30)]).end
@@ -160,6 +161,7 @@ fn old_root(calls: [Call]) -> Call? {
 const reports = [
   "/teams", "/teams/c0", "/teams?to=1970-01-03T00:00:00Z", "/teams?from=1970-01-03T00:00:00Z",
   "/releases/1/teams?hours=1", "/releases/1/teams/c0?hours=1", "/teams?slowest=50",
+  "/delays?team=c0&slowest=50",
 ]
 
 test "whatever the old build saved, a report is refused until it agrees with the model" (
