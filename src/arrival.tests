@@ -6,6 +6,7 @@ import tasks
 import time
 import server/scenarios { Reply }
 import ./call { Call, Name }
+import ./delays { next_of }
 import ./main { admin, has_field, test_keys, with_server }
 import ./model { Line, Option, Period, Verdict }
 import ./requests { send }
@@ -168,6 +169,28 @@ fn check_rankings(period: Period, query: Str) {
   }
 }
 
+// The pages are short, so that they often end among ties.
+fn check_delays(verdicts: Map<Text, Verdict>, period: Period, line: Line, query: Str) {
+  operation = if line.operation is some(name) { "&operation={name}" } else { "" }
+  path = "/delays?team={line.team}{operation}&limit=2&{query}"
+
+  var page = admin().get(path), shown = List<Text>(), total_us = 0
+  loop {
+    for i in 0..page.int_at("items.size") {
+      fields = ["id", "started_at", "duration_us", "delay_us"]
+      shown.push(fields.map(name => page.text_at("items.{i}.{name}")).join(" "))
+      total_us += page.int_at("items.{i}.delay_us")
+    }
+
+    page = admin().get("{path}&after={next_of(page) else break}")
+  }
+
+  expect total_us == period.delay_us(line)
+  expect shown == model.delays(verdicts, period, line).map(each => {
+    "{each.id} {moment(each.start_us)} {each.duration_us} {each.delay_us}"
+  })
+}
+
 fn check_release(before: Period, after: Period, query: Str) {
   reply = admin().get("/releases/1/teams?hours=1&{query}")
   check_sides(reply, before, after)
@@ -204,25 +227,35 @@ pub fn add_release() {
 }
 
 pub fn check_everything(arrived: Map<Text, List<Call>>, edit rng: Rng) {
-  var verdicts = List<Verdict>()
+  var verdicts = Map<Text, Verdict>()
   for id, calls in arrived {
     verdict = model.verdict(calls)
     check_request(id, calls, verdict)
-    verdicts.push(verdict)
+    verdicts[id] = verdict
   }
 
   (percent, least_us) = (1 + rng.below(100), rng.below(17))
-  check_reports(verdicts, :all, "")
-  check_reports(verdicts, :slowest(percent), "slowest={percent}")
-  check_reports(verdicts, :min_duration_us(least_us), "min_duration_us={least_us}")
+  check_reports(verdicts, :all, "", edit rng)
+  check_reports(verdicts, :slowest(percent), "slowest={percent}", edit rng)
+  check_reports(verdicts, :min_duration_us(least_us), "min_duration_us={least_us}", edit rng)
 }
 
-fn check_reports(verdicts: [Verdict], option: Option, query: Str) {
-  before = model.period(verdicts, release_us - hour_us, release_us, option)
-  after = model.period(verdicts, release_us, release_us + hour_us, option)
-  check_rankings(model.period(verdicts, 0, 2 * release_us, option), query)
-  check_rankings(before, "from={moment(release_us - hour_us)}&to={moment(release_us)}&{query}")
+fn check_reports(verdicts: Map<Text, Verdict>, option: Option, query: Str, edit rng: Rng) {
+  ever = model.period(verdicts.values(), 0, 2 * release_us, option)
+  before = model.period(verdicts.values(), release_us - hour_us, release_us, option)
+  after = model.period(verdicts.values(), release_us, release_us + hour_us, option)
   check_release(before, after, query)
+
+  for (period, window) in [
+    (ever, ""),
+    (before, "from={moment(before.from_us)}&to={moment(before.to_us)}&"),
+  ] {
+    check_rankings(period, "{window}{query}")
+
+    (team, operation) = (names[rng.below(names.size)], names[rng.below(names.size)])
+    check_delays(verdicts, period, Line { team }, "{window}{query}")
+    check_delays(verdicts, period, Line { team, operation }, "{window}{query}")
+  }
 }
 
 test "however calls arrive, every report agrees with the model" (seed: u64) {

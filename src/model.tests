@@ -58,6 +58,8 @@ pub type Option = all | slowest(Int) | min_duration_us(Int)
 
 // The requests that started in some window. `durations` has the ones under the cutoff too.
 pub data Period {
+  from_us: Int,
+  to_us: Int,
   requests: Int,
   excluded: Int,
   blamed: List<Call>,
@@ -73,6 +75,8 @@ pub fn period(verdicts: [Verdict], from_us: Int, to_us: Int, option: Option) -> 
   cutoff_us = cutoff(durations, option)
   counted = complete.filter(each => each.blamed.size >= (cutoff_us else 0))
   Period {
+    from_us,
+    to_us,
     requests: counted.size,
     excluded: inside.size - complete.size,
     blamed: counted.flat_map(each => each.blamed),
@@ -136,4 +140,19 @@ pub fn lines(blamed: [Call], team: Text?) -> List<Line> {
   }
 
   found.sorted_by(line => line.name())
+}
+
+pub data Delayed { id: Text, start_us: Int, duration_us: Int, delay_us: Int }
+
+// `whole` is the report that the list goes with.
+pub fn delays(verdicts: Map<Text, Verdict>, whole: Period, line: Line) -> List<Delayed> {
+  verdicts
+    .filter_map((id, each) => {
+      alone = period([each], whole.from_us, whole.to_us, :min_duration_us(whole.cutoff_us else 0))
+      delay_us = alone.delay_us(line)
+      if delay_us == 0 { return none }
+      Delayed { id, start_us: each.start_us, duration_us: each.blamed.size, delay_us }
+    })
+    .sorted_by(each => (each.delay_us, each.start_us, each.id[..]))
+    .reversed()
 }
