@@ -30,6 +30,10 @@ pub fn report<R>(engineer: Engineer, make: marks.Snapshot<Tx, R, error.Error>) -
   slots.run_when_free("reports", () => 6, forever, max_per_tenant: 3, () => {
     db.snapshot(tx => {
       engineer.hold_token(edit tx)
+
+      // Until its statistics catch up, Postgres may take a busy window for a single row. It would
+      // then join requests to their blame by trying every pair.
+      _ = tx.one<Text>("select set_config('enable_nestloop', 'off', true)")
       make(edit tx)
     })
   }) else fail error.unavailable("Other reports took too long.")
