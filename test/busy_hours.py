@@ -45,16 +45,18 @@ def run_sql(statements):
 
 def store(count, start, spacing):
     """The player takes 10 ms of each request and cdn 60, and drm has the rest of `durations`."""
-    run_sql(f"""
-        with added as (
-          insert into request
-          select md5('{start}' || n), 'complete', timestamptz '{start}' + n * {spacing},
-            70001 + n::bigint * 7919 % 900000
-          from generate_series(0, {count - 1}) n returning *)
-        insert into blame
-        select id, team, 'start', started_at, coalesce(fixed_us, duration_us - 70000), false
-        from added, (values ('player', 10000), ('cdn', 60000), ('drm', null)) teams (team, fixed_us)
-        """)
+    for first in range(0, count, 20_000):
+        run_sql(f"""
+            with added as (
+              insert into request
+              select md5('{start}' || n), 'complete', timestamptz '{start}' + n * {spacing},
+                70001 + n::bigint * 7919 % 900000
+              from generate_series({first}, {min(first + 20_000, count) - 1}) n returning *)
+            insert into blame
+            select id, team, 'start', started_at, coalesce(fixed_us, duration_us - 70000), false
+            from added,
+              (values ('player', 10000), ('cdn', 60000), ('drm', null)) teams (team, fixed_us)
+            """)
 
 
 def durations():
