@@ -57,6 +57,24 @@ claim before rankings.operation_delays(_, _, window, _, _) inside db.snapshot {
   rankings.require_current(_, _, window) returned _
 }
 
+claim before delays.read_page(_, _, window, _, _, _) inside db.snapshot {
+  rankings.require_current(_, _, window) returned _
+}
+
+// A report's delays and its totals have the same window, cutoff and snapshot, or else they wouldn't
+// add up.
+claim before rankings.team_delays(_, _, window, cutoff_us) inside db.snapshot {
+  any rankings.read_totals(_, _, totaled, _) returned totals {
+    totaled == window and totals.cutoff_us == cutoff_us
+  }
+}
+
+claim before rankings.operation_delays(_, _, window, cutoff_us, _) inside db.snapshot {
+  any rankings.read_totals(_, _, totaled, _) returned totals {
+    totaled == window and totals.cutoff_us == cutoff_us
+  }
+}
+
 // Whatever a route reads or writes, the caller's token is held by the same transaction. So nothing
 // is done with a token once it has been replaced.
 claim before access.accounts_for_staff inside db.change { access.hold_token returned _ }
@@ -71,6 +89,7 @@ claim before access.blame_to_write inside db.transaction { access.hold_token ret
 // Work that may keep a connection for long queues first, so that it can't take all of them.
 claim before requests.lock_request inside slots.run_when_free { true }
 claim before rankings.read_totals inside slots.run_when_free { true }
+claim before rankings.find_cutoff inside slots.run_when_free { true }
 claim before access.blame inside slots.run_when_free { true }
 
 fn add_routes(edit router: http.Router<access.Bearer>) {

@@ -26,5 +26,48 @@ pub fn cutoff_place(slowest: WholePercent, count: Int) -> Int {
   count - portion(slowest, count) + 1
 }
 
+spec fn is_ascending(durations: [Int]) -> Bool {
+  every later in 0..durations.size {
+    every earlier in 0..later { durations[earlier] <= durations[later] }
+  }
+}
+
+// At least this much of the requests don't exceed `limit_us`.
+spec fn covers(limit_us: Int, percent: Int, durations: [Int]) -> Bool {
+  100 * durations.count(each => each <= limit_us) >= percent * durations.size
+}
+
+// The duration at a portion's place is the shortest that covers that portion.
+pub proof fn finds_percentile(durations: [Int], percent: WholePercent, shorter_us: Int) {
+  require 0 < durations.size <= 1 << 48, is_ascending(durations)
+
+  spec found_us = durations[portion(percent, durations.size) - 1]
+  claim covers(found_us, percent, durations)
+  claim if shorter_us < found_us { not covers(shorter_us, percent, durations) }
+
+  spec place = portion(percent, durations.size)
+  prove durations == durations[..place] + durations[place..]
+  prove durations[..place].count(each => each <= found_us) == place
+  prove durations == durations[..place - 1] + durations[place - 1..]
+  prove if shorter_us < found_us {
+    durations[place - 1..].count(each => each <= shorter_us) == 0
+  }
+}
+
+// A cutoff keeps as much of the requests as was asked for, and only ties take it past that.
+pub proof fn finds_cutoff(durations: [Int], slowest: WholePercent) {
+  require 0 < durations.size <= 1 << 48, is_ascending(durations)
+
+  spec cutoff_us = durations[cutoff_place(slowest, durations.size) - 1]
+  claim 100 * durations.count(each => each >= cutoff_us) >= slowest * durations.size
+  claim 100 * durations.count(each => each > cutoff_us) < slowest * durations.size
+
+  spec place = cutoff_place(slowest, durations.size)
+  prove durations == durations[..place - 1] + durations[place - 1..]
+  prove durations[place - 1..].count(each => each >= cutoff_us) == durations.size - place + 1
+  prove durations == durations[..place] + durations[place..]
+  prove durations[..place].count(each => each > cutoff_us) == 0
+}
+
 expect portion(90, 10) == 9 and portion(99, 10) == 10 and portion(50, 1) == 1
 expect portion(7, 100) == 7  // In floating point, 0.07 * 100 rounds up to 8.
