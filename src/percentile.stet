@@ -47,11 +47,6 @@ pub proof fn finds_percentile(durations: [Int], percent: WholePercent, shorter_u
 
   spec place = portion(percent, durations.size)
   prove durations == durations[..place] + durations[place..]
-  prove durations[..place].count(each => each <= found_us) == place
-  prove durations == durations[..place - 1] + durations[place - 1..]
-  prove if shorter_us < found_us {
-    durations[place - 1..].count(each => each <= shorter_us) == 0
-  }
 }
 
 // A cutoff keeps as much of the requests as was asked for, and only ties take it past that.
@@ -61,12 +56,6 @@ pub proof fn finds_cutoff(durations: [Int], slowest: WholePercent) {
   spec cutoff_us = durations[cutoff_place(slowest, durations.size) - 1]
   claim 100 * durations.count(each => each >= cutoff_us) >= slowest * durations.size
   claim 100 * durations.count(each => each > cutoff_us) < slowest * durations.size
-
-  spec place = cutoff_place(slowest, durations.size)
-  prove durations == durations[..place - 1] + durations[place - 1..]
-  prove durations[place - 1..].count(each => each >= cutoff_us) == durations.size - place + 1
-  prove durations == durations[..place] + durations[place..]
-  prove durations[..place].count(each => each > cutoff_us) == 0
 }
 
 expect portion(90, 10) == 9 and portion(99, 10) == 10 and portion(50, 1) == 1
