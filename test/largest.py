@@ -104,6 +104,11 @@ def check_reports():
     assert ranking["requests"] == 3 and ranking["wait_us"] == 4 * MAX_CALLS + 400
     assert sum(team["delay_us"] for team in ranking["teams"]) == ranking["wait_us"]
     assert len(ask("/teams/cdn")["operations"]) == MAX_CALLS
+    assert len(ask("/teams?slowest=1")["teams"]) == MAX_CALLS + 1
+    assert [item["delay_us"] for item in ask("/delays?team=cdn")["items"]] == [2 * MAX_CALLS]
+
+    longest = f"/delays?team={1:0200}&operation={1:0200}&limit=1"
+    assert ask(f"{longest}&after={ask(longest)['next']}")["items"][0]["id"] == "deep"
 
     release = ask("/releases", {"name": "first", "released_at": "1970-01-01T00:00:00Z"}, 201)
     assert len(ask(f"/releases/{release['id']}/teams")["teams"]) == MAX_CALLS + 1
