@@ -32,10 +32,35 @@ Upload a request, and look at it:
 
 The ranking is drm 55%, cdn 40% and player 5%. The poster was the slowest of the three calls, and gets no blame. The release shows a `change` for each team once there are requests on both sides of it.
 
+## Finding who is behind the slowest starts
+Say that a ranking's `p50_us` is as usual, but its `p99_us` has jumped to a second. Rank just the slowest 1% of starts:
+
+    api '/teams?from=2027-01-15T08:00:00Z'
+    api '/teams?from=2027-01-15T08:00:00Z&slowest=1'
+
+If drm is now first, with 93%, see which of its operations is to blame, and then list the requests that it delayed most:
+
+    api '/teams/drm?from=2027-01-15T08:00:00Z&slowest=1'
+    api '/delays?team=drm&operation=license&from=2027-01-15T08:00:00Z&slowest=1'
+
+Take the first item's `id`, and its `chain` shows what the viewer was waiting for at each moment:
+
+    api /requests/r1
+
+The *reports* are the ranking, a team's page and both release comparisons. Each report, or each side of a release, has `p50_us`, `p90_us` and `p99_us`, unless its window has no complete requests. `p90_us` is the shortest of their durations that at least 90% of them don't exceed. A comparison's top-level `change` is each of those after less before, if both sides have them.
+
+A report, or a list of delays, takes one of two options that set a cutoff:
+- `slowest=N`, from 1 to 100, takes N% of the window's complete requests, rounded up and longest first. The cutoff is the shortest of those. Each side of a release finds its own.
+- `min_duration_us=D` makes the cutoff D.
+
+It then counts just the complete requests that lasted at least the cutoff, including all that tie. A report also gives `cutoff_us`, if there is one, and how many `faster_requests` it left out. Its percentiles and `excluded_requests` stay the same.
+
+Nothing is sampled. On four cores, a window of a million requests of three calls takes up to 3 s, or 9 s before Postgres has updated its statistics, and a release with a million on each side takes twice that.
+
 ## Upgrading
 Requests that were stored before the 10 ms allowance and the 10-minute limit get both rules, with nothing sent again. The server analyzes them again, newest first. It spends up to 10 s on a first batch before it listens, and does the rest in the background, at about 700 small requests a second on four cores. A restart keeps what's been done. Meanwhile:
 - Uploads work as usual, and `GET /requests/:id` already follows the new rules.
-- A ranking or a release's comparison gets 503 with the code `reanalyzing`, until every request from its window's start onward has been done. So recent windows come back first, and the ranking of all time last.
+- A ranking, a release's comparison or a list of delays gets 503 with the code `reanalyzing`, until every request from its window's start onward has been done. So recent windows come back first, and the ranking of all time last.
 - `GET /requests` may still list a request of over 10 minutes as `complete`.
 
 A copy of the older build can keep taking uploads, and the new one looks for what it has saved every 5 s. But that keeps reports getting 503, and the older copy's own reports mix the two rules, so stop it once the new one is up.
@@ -50,6 +75,7 @@ Callers send a bearer token. An admin, such as the holder of ADMIN_TOKEN, may ca
 | `GET /requests?status=&min_duration_us=` | engineer | Requests, newest first |
 | `GET /teams?from=&to=` | engineer | Teams, by their delay in the complete requests that started in that window. Its ends are RFC 3339 times, and are optional |
 | `GET /teams/:team?from=&to=` | engineer | One team's share, and its operations |
+| `GET /delays?team=&operation=&from=&to=` | engineer | The requests in which that `team`, or that operation of it, has blame, with the largest `delay_us` first, and then the newest. Later pages keep the first page's cutoff |
 | `POST /releases`, `GET /releases`, `DELETE /releases/:id` | engineer | Records, lists and deletes releases |
 | `GET /releases/:id/teams?hours=24` | engineer | Each team's share for that long `before` and `after` the release, and the `change`, worst first |
 | `GET /releases/:id/teams/:team?hours=24` | engineer | The same for one team and its operations |
@@ -57,7 +83,7 @@ Callers send a bearer token. An admin, such as the holder of ADMIN_TOKEN, may ca
 | `POST /accounts/:id/token` | admin | Issues its token, and ends the last one that was issued. It doesn't end ADMIN_TOKEN |
 | `GET /healthz` | none | Says whether the server is up |
 
-A share has its total `delay_us`, its `mean_us` per complete request in the window, and its `percent` of the time that viewers waited. Requests and releases are listed 100 at a time: pass a page's `next` as `after`.
+A share has its total `delay_us`, its `mean_us` per request that the report counts, and its `percent` of the time that those viewers waited. Requests, delays and releases are listed 100 at a time: pass a page's `next` as `after`.
 
 ## What's proved
 Of the chain that's shown and saved, for any calls that are read from the database:
@@ -77,11 +103,17 @@ Of an upload:
 Of a report, given the totals and delays that the database returns:
 - A mean and a percentage are their totals' ratio, rounded to the nearest. A change is the share after less the share before, and is absent exactly when a side has no requests.
 - A release's comparison lists each name from either side once, and no other. Each side's delay is that name's own, and its share is of that side's totals.
+- The change in each percentile is after less before, and is absent exactly when a side lacks percentiles.
+
+Of the places that are looked up among a window's durations, given that those are sorted and counted correctly:
+- A percentile's place has the shortest duration that at least that percentage of them don't exceed.
+- At least N% of them reach the cutoff for `slowest=N`, and under N% exceed it.
 
 Of the routes:
 - A route gets a table from src/access.stet only after it has called `hold_token` in the same transaction. Each table has its own claim, so a new one needs another.
-- An upload's lock, a report's totals and every read of blame for a report are asked for from inside a queue.
-- A report asks for a window's delays only after it has passed the check for outdated blame, in the same snapshot.
+- An upload's lock, a report's totals, the search for a cutoff, and every read of blame for a report or a list of delays are asked for from inside a queue.
+- A report or a list asks for a window's delays only after it has passed the check for outdated blame, in the same snapshot.
+- A report asks for delays only with a window and a cutoff that it has read totals for, in the same snapshot.
 
 The proofs stop at the SQL and the JSON: they don't know what a statement does, or how a reply is written. They cover calls that return, so they don't rule out a panic or running out of time.
 
@@ -91,7 +123,8 @@ The proofs stop at the SQL and the JSON: they don't know what a statement does, 
 
 ## What's only tested
 - That the routes pass the right values to the proved functions, and reply with their answers.
-- The statements that lock, save, pick a window and add up the rankings, the order of a report's lines, and the windows around a release. src/arrival.tests sends drawn calls in shuffled, split, repeated and simultaneous uploads, and compares each request, ranking and release comparison with the slow model in src/model.tests.
+- The statements that lock, save, pick a window, sort its durations, apply a cutoff, add up the rankings and list delays, the order of a report's lines, and the windows around a release. src/arrival.tests sends drawn calls in shuffled, split, repeated and simultaneous uploads, and compares each request, ranking, release comparison and list of delays with the slow model in src/model.tests, with each option and with none. That covers counting a request whole, and a list's adding up to its report.
+- That a list's pages keep their cutoff, and repeat or skip nothing, while uploads go on.
 - That a clock that's off by up to 5 ms moves blame no further than its own error, where calls take turns and last over 20 ms.
 - That outdated blame is found and replaced, and that reports are refused until then.
 - That `hold_token` refuses a replaced token, even for a call that was already under way.
@@ -100,3 +133,4 @@ The proofs stop at the SQL and the JSON: they don't know what a statement does, 
 - That an upload is saved whole or not at all, whatever crashes.
 - Roles. One test finds every route, including any that's added later, and tries it as each role.
 - The largest requests, and uploads that race through two servers, which test/largest.py sends to the built program.
+- That reports on busy windows answer in time, even with stale statistics. test/busy_hours.py tries 30,000 requests to a window, and slow/million.sh, which is run by hand, a million.
