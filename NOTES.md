@@ -18,6 +18,9 @@ There are none.
 12. For the same window and option, the delays that are listed for a team or operation add up to its delay in the report, and each agrees with its request's chain.
 13. Incomplete and invalid requests affect no percentile, cutoff or list of delays.
 14. While uploads go on, the pages of a list of delays never repeat or skip a request that doesn't change.
+15. A rename changes names alone. Every piece's times, and every count of requests, `wait_us`, percentile and cutoff, stay as they were.
+16. In any report, the new name's delay is the sum of what the two names had before the rename.
+17. Only admins rename teams, and a name that a team has given up never passes to a different team, except by their merging.
 
 ## Other rules
 - A call that seems to start before its parent is blamed only from its parent's start.
@@ -27,7 +30,7 @@ There are none.
 - The root is always waited for, even if it's marked as background.
 - A request counts as soon as its calls form one tree, since a missing leaf leaves no trace. It's worked out again when more arrive.
 - A request that lacks a parent is incomplete, whatever else is wrong. Otherwise its flaw is the first of `several_roots`, `cycle` and `too_long` that applies. Only the root's length counts, since a background call may run for hours.
-- A stored call never changes. An upload that contradicts one gets 409, and none of that upload is saved.
+- A stored call never changes. An upload that contradicts one gets 409, and none of that upload is saved. A call keeps the team's name that it was uploaded with, so after a rename it can be sent again with that name, and gets 409 with the new one.
 - A request stays ranked after one of its uploads is refused, so a refused call's time goes to its parent.
 - Each upload analyzes its whole request at once, so rankings don't lag behind uploads. That takes about 0.2 s at 9,000 calls with different operations.
 - Uploads to one request take turns, without holding up any others. One whose turn doesn't come within 30 s gets 503, and can be sent again.
@@ -39,9 +42,14 @@ There are none.
 - An empty `slowest=` gets 400, as an empty `team=` does. An empty `min_duration_us=`, `operation=` or `after=` is the same as leaving it out.
 - A later page of delays takes its cutoff from `after`, whichever valid option comes with it. A request that changes between pages may be on both or on neither.
 - A server works on six rankings, comparisons or lists of delays at once, and three for one account. The rest wait, and each has 30 s in all.
-- Teams aren't registered. One with no blame isn't listed in a ranking, and its own page shows a share of zero, as a misspelled name's does.
+- Teams aren't registered. One with no blame isn't listed in a ranking, and its own page shows a share of zero, as a misspelled or given-up name's does.
+- A call that's uploaded with a given-up name, even after the rename, belongs to the team that gave it up.
+- A merged team has the former names of both, and may go back to any of them. That doesn't split it.
+- A team can be renamed if it has any stored call, even one in an incomplete or invalid request.
+- Renames take turns, and hold up no upload or report. One whose turn doesn't come within 30 s gets 503. One that's sent again after it was saved gets 404, since no team has the old name.
+- After a rename, a list of delays goes on under the new name, with the same `after`. A merge changes the requests whose delay it adds to, so later pages may miss those.
 - Percentages are rounded one by one, so they may not add up to exactly 100.
-- A report gets 422 if the wait that it counts doesn't fit in 63 bits, or if it has over 20,000 teams, or operations of one team, to rank. A list of delays has neither limit.
+- A report gets 422 if the wait that it counts doesn't fit in 63 bits, or if it has over 20,000 teams, or operations of one team, to rank. Merged teams count as one. A list of delays has neither limit.
 - Issuing a token waits for the transactions that are using the last one. Any other call that's under way with it gets 401.
 - ADMIN_TOKEN is account 1's, and only a change of that setting ends it. A token that was issued to account 1 outlasts such a change. Accounts can't be listed or deleted, so to shut one out, issue a token and discard it.
 - Timings are kept forever, and requests can't be deleted.
