@@ -64,6 +64,9 @@ pub Admin is verbs.Caller<Bearer> {
   }
 }
 
+// So does a rename.
+pub fn Admin.hold_token(self, edit tx: Tx) { hold_token(edit tx, http.caller_of_staff(@staff)) }
+
 // The first migration adds this account, which is an admin.
 const admin_id = 1
 
@@ -141,6 +144,7 @@ pub type Calls {}
 Calls is tables.Shared { name = "call" }
 
 pub fn calls(_: Engineer) -> sql.Rows<Calls> { Calls.rows().read_only() }
+pub fn calls_for_staff(_: Admin) -> sql.Rows<Calls> { Calls.rows().read_only() }
 pub fn calls_to_write(_: Collector) -> sql.Writable<Calls, sql.Everyone> { Calls.rows() }
 
 pub type Blame {}
@@ -148,6 +152,13 @@ Blame is tables.Shared { name = "blame" }
 
 pub fn blame(_: Engineer) -> sql.Rows<Blame> { Blame.rows().read_only() }
 pub fn blame_to_write(_: Collector) -> sql.Writable<Blame, sql.Everyone> { Blame.rows() }
+
+pub type FormerNames {}
+FormerNames is tables.Shared { name = "former_name" }
+
+pub fn former_names_to_write(_: Admin) -> sql.Writable<FormerNames, sql.Everyone> {
+  FormerNames.rows()
+}
 
 // ## The server's own work
 // Reanalysis has no caller, so main.stet's claims keep other code from using these.

@@ -7,6 +7,14 @@ pub type Micros = Int where 0 <= it < 1 << 53
 
 pub type Name = Text where 1 <= it.size <= 200
 
+// The router refuses other names in a path, however they're escaped.
+pub fn fits_in_path(name: Str) -> Bool {
+  name.bytes.all(byte => byte >= ' ' and byte != 0x7f)
+    and name.split_in(separators).all(part => part != "." and part != "..")
+}
+
+const separators = ascii_set(`/\;`)
+
 pub data Call {
   id: Name,                 // Unique within its request.
   parent_id: Name? = none,  // The call that has none is the request's root.

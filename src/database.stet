@@ -111,5 +111,19 @@ pub Migrations is db.Schema {
       "index_outdated_blame",
       "create index concurrently if not exists outdated_blame on blame (started_at) where is_outdated",
     ),
+    // Each name that a team has given up, and what that team is called now.
+    db.step(
+      "create_former_name",
+      """
+        create table former_name (name text primary key, current_name text not null);
+        create index former_name_by_team on former_name (current_name)
+        """,
+    ),
+    // So one lookup always finds a team's name, however often it has been renamed.
+    db_rules.always(
+      "current_name_is_not_former",
+      "former_name",
+      "not exists (select 1 from former_name other where other.name = former_name.current_name)",
+    ),
   ]
 }

@@ -18,6 +18,7 @@ import ./delays
 import ./rankings
 import ./reanalysis
 import ./releases
+import ./renames
 import ./requests
 
 // In one transaction, an upload locks its request, reads its calls, and saves the analysis of those
@@ -101,6 +102,7 @@ fn add_routes(edit router: http.Router<access.Bearer>) {
   rankings.add_routes(edit router)
   releases.add_routes(edit router)
   delays.add_routes(edit router)
+  renames.add_routes(edit router)
   router.health("/healthz", () => true)
   router.background(reanalysis.keep_up)
 }

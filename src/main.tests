@@ -83,6 +83,7 @@ test "no route serves a call whose token was replaced while its body was arrivin
     for i, (role, method, path, body) in [
       (Role.admin, "POST", "/accounts", `{"name":"me","role":"admin"}`),
       (Role.admin, "POST", "/accounts/1/token", blank),
+      (Role.admin, "POST", "/renames", `{"from":"t","to":"u"}`),
       (Role.collector, "POST", "/requests/r/calls", upload),
       (Role.engineer, "GET", "/requests", blank),
       (Role.engineer, "GET", "/requests/r", blank),
@@ -161,6 +162,10 @@ fn set_up_roles(name: Str) -> Customer {
   release = json.object().put("name", name).put("released_at", "1970-01-01T00:00:00Z").finish()
   expect engineer.post("/releases", release).status() == 201
 
+  // The team gets its name back, so that the calls above can be made again.
+  expect renames.rename(name, "{name} renamed").status() == 200
+  expect renames.rename("{name} renamed", name).status() == 200
+
   Customer {
     people: [admin(), engineer, collector],
     refused: [
@@ -172,6 +177,7 @@ fn set_up_roles(name: Str) -> Customer {
       ([engineer], "select * from request"),
       ([engineer], "select * from blame"),
       ([collector], "select * from release"),
+      ([engineer, collector], "select * from former_name"),
       ([engineer, collector], "select id, name, role from account"),
     ],
   }

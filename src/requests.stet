@@ -11,7 +11,7 @@ import server/slots
 import server/verbs { Verbs }
 import ./access { Collector, Engineer }
 import ./analysis { Analysis, Culprit, Status }
-import ./call { Call, Micros, Name }
+import ./call { Call, Micros, Name, fits_in_path }
 
 // Each upload analyzes its whole request again, so this bounds an upload's work.
 const max_calls = 10_000
@@ -26,14 +26,6 @@ pub fn add_routes(edit router: http.Router<access.Bearer>) {
   router.query("GET /requests", list_requests)
   router.query("GET /requests/:id", show_request)
 }
-
-// The router refuses other names in a path, however they're escaped.
-fn fits_in_path(name: Str) -> Bool {
-  name.bytes.all(byte => byte >= ' ' and byte != 0x7f)
-    and name.split_in(separators).all(part => part != "." and part != "..")
-}
-
-const separators = ascii_set(`/\;`)
 
 // A team's pages have its name in their paths. This isn't part of Call, so that any call that's
 // already stored can be read.

@@ -117,7 +117,7 @@ test "whatever fails, an upload is saved whole or not at all, and can be sent ag
 }
 
 // Sends the database a change that no route would make.
-fn tamper(change: sql.Statement) {
+pub fn tamper(change: sql.Statement) {
   with db.Pool = db.new_pool(), db.Db = test_db.of_scene() {
     db.transaction(tx => tx.execute(change))
   }

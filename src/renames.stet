@@ -1,0 +1,76 @@
+// Admins rename teams. Calls and blame keep the names that they were uploaded with, and whatever
+// shows a team looks up its current name. So a rename rewrites no timings, and can't race an
+// upload.
+import error
+import json { Json }
+import sql
+import server/db { Tx }
+import server/http
+import server/slots
+import server/verbs { Verbs }
+import ./access { Admin, FormerNames }
+import ./call { Name, fits_in_path }
+
+pub fn add_routes(edit router: http.Router<access.Bearer>) {
+  // With a time limit of its own, a rename that's waiting doesn't use up the other routes' slots.
+  router.with(http.Options { time_limit: 30s }, group => group.write("POST /renames", rename_team))
+}
+
+type TeamName = Name
+  where fits_in_path(it), "can't have a control character, or . or .. as a segment"
+
+data Rename is Json { from: TeamName, to: TeamName } where from != to, "needs two different names"
+
+// Looking for a team may read every call, so renames queue before they take a connection.
+fn rename_team(admin: Admin, rename: Rename) -> Rename {
+  slots.run_when_free("renames", () => 1, forever, () => {
+    db.transaction(tx => apply(edit tx, admin, rename))
+    rename
+  }) else fail error.unavailable("Other renames took too long.")
+}
+
+fn apply(edit tx: Tx, admin: Admin, rename: Rename) {
+  admin.hold_token(edit tx)
+  lock_names(edit tx)
+
+  if not has_calls(edit tx, admin, rename.from) { fail error.not_found() }
+  if given_up_by(edit tx, admin, rename.to) is some(team) and team != rename.from {
+    fail error.conflict("A different team used to have that name.", code: "name_given_up")
+  }
+
+  save(edit tx, admin, rename)
+}
+
+// Other servers' renames take turns too. With two keys, this can't be any account's lock.
+fn lock_names(edit tx: Tx) { tx.execute("select pg_advisory_xact_lock(1, 1)") }
+
+fn has_calls(edit tx: Tx, admin: Admin, team: Str) -> Bool {
+  former_names = access.former_names_to_write(admin).read_only()
+  calls = of_team(access.calls_for_staff(admin), former_names, team)
+  tx.one<Text>("select id from {calls} limit 1") is not none
+}
+
+// Returns the current name of the team that gave up this one, if any did.
+fn given_up_by(edit tx: Tx, admin: Admin, name: Str) -> Text? {
+  tx.one<Text>("select current_name from {access.former_names_to_write(admin)} where name = {name}")
+}
+
+fn save(edit tx: Tx, admin: Admin, rename: Rename) {
+  names = access.former_names_to_write(admin)
+  tx.execute("delete from {names} where name = {rename.to}")
+  tx.execute("update {names} set current_name = {rename.to} where current_name = {rename.from}")
+  tx.execute("insert into {names} (name, current_name) values ({rename.from}, {rename.to})")
+}
+
+// The calls or blame of the team that's now called `team`. A union of its names would be shorter,
+// but Postgres runs that three times as slowly.
+pub fn of_team<T: sql.Named>(
+  take rows: sql.Rows<T>,
+  former_names: sql.Rows<FormerNames>,
+  team: Str,
+) -> sql.Rows<T> {
+  rows.where("""
+    (team = {team} and not exists (select 1 from {former_names} where former_name.name = {team}))
+      or team in (select former_name.name from {former_names} where former_name.current_name = {team})
+    """)
+}

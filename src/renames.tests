@@ -1,0 +1,204 @@
+import keys
+import tasks
+import server/scenarios { Reply, TestClient, wait }
+import server/test_db
+import ./call { in_background, timed }
+import ./main { add_account, admin, hold_lock, test_keys, with_server }
+import ./percentile { span }
+import ./requests { send, tamper }
+
+with scenarios
+with Keys, keys.KeyChecks = test_keys()
+
+pub fn rename(from: Str, to: Str) -> Reply { rename_as(admin(), from, to) }
+
+fn rename_as(client: TestClient, from: Str, to: Str) -> Reply {
+  client.post("/renames", json.object().put("from", from).put("to", to).finish())
+}
+
+// r1 is before the release, and r2 and r3 are after it. drm has 25% of the wait, and licensing
+// 47.5%.
+fn with_three_requests(scene: fn()) {
+  with_server(() => {
+    _ = send(admin(), "r1", [
+      span("player", "play", none, 1000, 1100),
+      span("cdn", "manifest", "play1000", 1000, 1040),
+      span("drm", "license", "play1000", 1040, 1090),
+    ])
+    _ = send(admin(), "r2", [
+      span("player", "play", none, 3000, 3100),
+      span("cdn", "manifest", "play3000", 3000, 3030),
+      span("licensing", "license", "play3000", 3030, 3090),
+    ])
+    _ = send(admin(), "r3", [
+      span("player", "play", none, 4000, 4200),
+      span("drm", "license", "play4000", 4000, 4050),
+      span("licensing", "license", "play4000", 4050, 4120),
+      span("licensing", "keys", "play4000", 4120, 4180),
+      in_background(span("stats", "beacon", "play4000", 4000, 4010)),
+    ])
+    _ = admin().post("/releases", `{"name":"v2","released_at":"2027-01-15T08:00:02Z"}`)
+
+    scene()
+  })
+}
+
+// Such as "cdn>edge drm>licensing".
+fn saved_names() -> Text {
+  test_db.rows("select name || '>' || current_name from former_name order by name")
+    .filter_map(cells => cells[0])
+    .join(" ")
+}
+
+test "a team can be renamed again, and back to any name that it had" {
+  with_three_requests(() => {
+    for (from, to) in [("cdn", "edge"), ("edge", "delivery"), ("delivery", "cdn")] {
+      reply = rename(from, to)
+      expect reply.status() == 200 and reply.body == "\{\"from\":\"{from}\",\"to\":\"{to}\"\}"
+    }
+
+    expect saved_names() == "delivery>cdn edge>cdn"
+  })
+}
+
+test "a team needs no blame to be renamed, nor a complete request" {
+  with_three_requests(() => {
+    _ = send(admin(), "orphaned", [timed("disk", "lost", 0, 9)])
+    expect rename("stats", "metrics").status() == 200
+    expect rename("disk_team", "storage").status() == 200
+  })
+}
+
+test "a rename is refused for its names, then for its team, and then for a name that was given up" {
+  with_three_requests(() => {
+    expect rename("cdn", "edge").status() == 200
+    for (from, to, status) in [
+      ("drm", "drm", 400),
+      ("nobody", "nobody", 400),
+      ("nobody", "..", 400),
+      ("cdn", "edge", 404),
+      ("nobody", "x", 404),
+      ("nobody", "cdn", 404),
+      ("DRM", "x", 404),
+      ("drm", "cdn", 409),
+    ] {
+      expect (from, to, rename(from, to).status()) == (from, to, status)
+    }
+
+    for name in ["", "..", "a/./b", "drm\n", "a{Char(u8(0))}", "é".repeat(100) + "x"] {
+      expect (name, rename("drm", name).status(), rename(name, "drm").status()) == (name, 400, 400)
+    }
+
+    for body in [`{"from":"drm"}`, `{"to":"x"}`, `{"from":"drm","to":null}`] {
+      expect admin().post("/renames", body).status() == 400
+    }
+
+    for role in [access.Role.engineer, access.Role.collector] {
+      expect rename_as(add_account(role), "drm", "x").status() == 403
+    }
+
+    expect saved_names() == "cdn>edge"
+    expect rename("drm", "é".repeat(100)).status() == 200
+  })
+}
+
+test "a merged team has the former names of both" {
+  with_three_requests(() => {
+    for (from, to) in [("drm", "keys"), ("licensing", "rights"), ("keys", "rights")] {
+      expect rename(from, to).status() == 200
+    }
+
+    for name in ["drm", "keys", "licensing"] { expect rename("cdn", name).status() == 409 }
+    expect rename("rights", "drm").status() == 200
+    expect saved_names() == "keys>drm licensing>drm rights>drm"
+  })
+}
+
+test "the database refuses a former name that leads to another" {
+  with_three_requests(() => {
+    _ = rename("cdn", "edge")
+    for (name, current_name) in [("edge", "delivery"), ("drm", "cdn"), ("drm", "drm")] {
+      expect tamper("insert into former_name values ({name}, {current_name})") fails error.Error {
+        status: 500,
+        ..,
+      }
+    }
+  })
+}
+
+test "of simultaneous renames of one team, just one is saved" {
+  with_three_requests(() => {
+    statuses = tasks.map_index(4, i => rename("cdn", "edge{i}").status())
+    expect statuses.sorted() == [200, 404, 404, 404]
+    expect saved_names() == "cdn>edge{statuses.find(200) else -1}"
+  })
+}
+
+// Holds up renames, as a slow one on another server does.
+fn keep_locked(time: Duration) { hold_lock("select pg_advisory_xact_lock(1, 1)", time) }
+
+test "renames that wait their turn don't hold up other calls" {
+  with_three_requests(() => {
+    _ = tasks.all(
+      () => keep_locked(10s),
+      () => tasks.map_index(20, i => {
+        wait(1s)
+        expect rename("nobody", "n{i}").status() == 404
+      }),
+      () => {
+        wait(2s)
+        hurried = admin().with_timeout(1s)
+        expect send(hurried, "other", [timed("play", none, 0, 9)]).end is :status(200)
+        for path in ["/requests/r1", "/teams"] { expect hurried.get(path).end is :status(200) }
+      },
+    )
+  })
+}
+
+test "a rename whose turn doesn't come gets 503, and changes nothing" {
+  with_three_requests(() => {
+    _ = tasks.all(
+      () => keep_locked(40s),
+      () => tasks.map_index(2, i => {
+        wait(1s)
+        expect rename_as(admin().with_timeout(1m), "cdn", "edge{i}").status() == 503
+      }),
+    )
+
+    expect saved_names() == ""
+  })
+}
+
+test "once a token has been replaced, no rename that was waiting with it is saved" {
+  with_three_requests(() => {
+    leaver = add_account(:admin)
+    (_, _, when_replaced) = tasks.all(
+      () => keep_locked(3s),
+      () => tasks.map_index(2, i => {
+        wait(1s)
+        rename_as(leaver, ["cdn", "drm"][i], "new{i}")
+      }),
+      () => {
+        wait(2s)
+        expect admin().post("/accounts/2/token", "").status() == 201
+        saved_names()
+      },
+    )
+
+    expect saved_names() == when_replaced
+  })
+}
+
+test "whatever fails, a rename is saved whole or not at all" {
+  set_time_limit(5m)
+  with_three_requests(() => {
+    _ = rename("cdn", "edge")
+    _ = rename("edge", "delivery")
+    reply = simulate(() => rename("delivery", "cdn"))
+
+    is_saved = saved_names() == "delivery>cdn edge>cdn"
+    expect is_saved
+      or (reply.end is not :status(200) and saved_names() == "cdn>delivery edge>delivery")
+    expect rename("delivery", "cdn").status() == if is_saved { 404 } else { 200 }
+  })
+}
