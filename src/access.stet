@@ -156,6 +156,8 @@ pub fn blame_to_write(_: Collector) -> sql.Writable<Blame, sql.Everyone> { Blame
 pub type FormerNames {}
 FormerNames is tables.Shared { name = "former_name" }
 
+pub fn former_names(_: Engineer) -> sql.Rows<FormerNames> { FormerNames.rows().read_only() }
+
 pub fn former_names_to_write(_: Admin) -> sql.Writable<FormerNames, sql.Everyone> {
   FormerNames.rows()
 }

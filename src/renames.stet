@@ -3,18 +3,21 @@
 // upload.
 import error
 import json { Json }
-import sql
+import sql { Row }
 import server/db { Tx }
 import server/http
 import server/slots
 import server/verbs { Verbs }
-import ./access { Admin, FormerNames }
+import ./access { Admin, Engineer, FormerNames }
+import ./analysis { Analysis, Wait }
 import ./call { Name, fits_in_path }
 
 pub fn add_routes(edit router: http.Router<access.Bearer>) {
   // With a time limit of its own, a rename that's waiting doesn't use up the other routes' slots.
   router.with(http.Options { time_limit: 30s }, group => group.write("POST /renames", rename_team))
 }
+
+// ## Renaming
 
 type TeamName = Name
   where fits_in_path(it), "can't have a control character, or . or .. as a segment"
@@ -62,6 +65,8 @@ fn save(edit tx: Tx, admin: Admin, rename: Rename) {
   tx.execute("insert into {names} (name, current_name) values ({rename.from}, {rename.to})")
 }
 
+// ## Showing current names
+
 // The calls or blame of the team that's now called `team`. A union of its names would be shorter,
 // but Postgres runs that three times as slowly.
 pub fn of_team<T: sql.Named>(
@@ -73,4 +78,22 @@ pub fn of_team<T: sql.Named>(
     (team = {team} and not exists (select 1 from {former_names} where former_name.name = {team}))
       or team in (select former_name.name from {former_names} where former_name.current_name = {team})
     """)
+}
+
+data FormerName is Row { name: Name, current_name: Name }
+
+// Has the current name for each name on the chain that has been given up.
+pub fn current_names(edit tx: Tx, engineer: Engineer, found: Analysis) -> Map<Name, Name> {
+  teams = Set.of(found.chain.map(wait => wait.team)).keys()
+  given_up = tx.all<FormerName>(
+    "select * from {access.former_names(engineer)} where name in (select unnest({teams}::text[]))"
+  )
+  Map.of(given_up, former => (former.name, former.current_name))
+}
+
+pub fn relabel(found: Analysis, names: Map<Name, Name>) -> Analysis {
+  Analysis {
+    ..copy found,
+    chain: found.chain.map(wait => Wait { ..copy wait, team: names.get(wait.team) else wait.team }),
+  }
 }

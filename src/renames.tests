@@ -202,3 +202,25 @@ test "whatever fails, a rename is saved whole or not at all" {
     expect rename("delivery", "cdn").status() == if is_saved { 404 } else { 200 }
   })
 }
+
+test "a chain shows the new name, and its pieces stay as they were" {
+  with_three_requests(() => {
+    (r1, r3) = (admin().get("/requests/r1").body, admin().get("/requests/r3").body)
+    _ = rename("cdn", "video/edge")
+    expect admin().get("/requests/r1").text_at("chain.0.team") == "video/edge"
+    expect admin().get("/requests/r1").body == r1.replace("cdn", "video/edge")
+
+    _ = rename("drm", "licensing")
+    merged = admin().get("/requests/r3")
+    expect merged.int_at("chain.size") == 4 and merged.body == r3.replace("drm", "licensing")
+  })
+}
+
+test "a stored call keeps the name that it was uploaded with" {
+  with_three_requests(() => {
+    _ = rename("cdn", "edge")
+    expect send(admin(), "r1", [span("cdn", "manifest", "play1000", 1000, 1040)]).int_at("added")
+      == 0
+    expect send(admin(), "r1", [span("edge", "manifest", "play1000", 1000, 1040)]).status() == 409
+  })
+}

@@ -12,6 +12,7 @@ import server/verbs { Verbs }
 import ./access { Collector, Engineer }
 import ./analysis { Analysis, Culprit, Status }
 import ./call { Call, Micros, Name, fits_in_path }
+import ./renames
 
 // Each upload analyzes its whole request again, so this bounds an upload's work.
 const max_calls = 10_000
@@ -156,5 +157,7 @@ fn show_request(engineer: Engineer, edit tx: Tx, id: Name) -> RequestView {
   calls = tx.all<Call>("select * from {access.calls(engineer)} where request_id = {id}")
   if calls.is_empty() { fail error.not_found() }
 
-  RequestView { id, call_count: calls.size, analysis: format.Flat(analysis.analyze(calls)) }
+  found = analysis.analyze(calls)
+  shown = renames.relabel(found, renames.current_names(edit tx, engineer, found))
+  RequestView { id, call_count: calls.size, analysis: format.Flat(shown) }
 }
