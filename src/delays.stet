@@ -9,6 +9,7 @@ import server/verbs { Verbs }
 import ./access { Engineer }
 import ./call { Micros }
 import ./rankings { Slow, Window }
+import ./renames
 
 pub fn add_routes(edit router: http.Router<access.Bearer>) {
   router.with(rankings.report_options, group => group.read("GET /delays", list_delays))
@@ -68,7 +69,8 @@ pub fn read_page(
   suspect: Suspect,
   wanted: db.PageRequest,
 ) -> Page<Delayed> {
-  var blame = window.narrow(access.blame(engineer)).where("team = {suspect.team}")
+  in_window = window.narrow(access.blame(engineer))
+  var blame = renames.of_team(in_window, access.former_names(engineer), suspect.team)
   if suspect.operation is some(operation) { blame = blame.where("operation = {operation}") }
 
   rows: sql.Rows<Delayed> = """

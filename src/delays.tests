@@ -9,7 +9,7 @@ with scenarios
 with Keys, keys.KeyChecks = test_keys()
 
 // Each is such as "r10=930000".
-fn listed(reply: Reply) -> List<Text> {
+pub fn listed(reply: Reply) -> List<Text> {
   List.filled_by(reply.int_at("items.size"), i => {
     "{reply.text_at("items.{i}.id")}={reply.int_at("items.{i}.delay_us")}"
   })

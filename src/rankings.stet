@@ -12,6 +12,7 @@ import server/verbs { Verbs }
 import ./access { Engineer }
 import ./call { Micros }
 import ./percentile { Percentiles, WholePercent, cutoff_place, portion }
+import ./renames
 import ./share { Delay, Share, Total, Totals }
 
 pub fn add_routes(edit router: http.Router<access.Bearer>) {
@@ -182,7 +183,7 @@ fn unless_too_many(take delays: List<Delay>) -> List<Delay> {
   delays
 }
 
-// The longest is first.
+// The longest is first. Names are looked up after they're added up, so that it's once for each.
 pub fn team_delays(
   edit tx: Tx,
   engineer: Engineer,
@@ -190,9 +191,12 @@ pub fn team_delays(
   cutoff_us: Micros?,
 ) -> List<Delay> {
   unless_too_many(tx.all<Delay>("""
-    select team as name, sum(delay_us)::bigint as delay_us
-    from {counted_blame(engineer, window, cutoff_us)}
-    group by team order by delay_us desc, name limit {max_names + 1}
+    select coalesce(current_name, team) as name, sum(delay_us)::bigint as delay_us
+    from (
+      select team, sum(delay_us) as delay_us
+      from {counted_blame(engineer, window, cutoff_us)} group by team
+    ) uploaded left join {access.former_names(engineer)} on former_name.name = team
+    group by coalesce(current_name, team) order by delay_us desc, name limit {max_names + 1}
     """))
 }
 
@@ -204,9 +208,10 @@ pub fn operation_delays(
   cutoff_us: Micros?,
   team: Str,
 ) -> List<Delay> {
+  blame = counted_blame(engineer, window, cutoff_us)
   unless_too_many(tx.all<Delay>("""
     select operation as name, sum(delay_us)::bigint as delay_us
-    from {counted_blame(engineer, window, cutoff_us)} where team = {team}
+    from {renames.of_team(blame, access.former_names(engineer), team)}
     group by operation order by delay_us desc, name limit {max_names + 1}
     """))
 }

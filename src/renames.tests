@@ -1,10 +1,12 @@
 import keys
 import tasks
-import server/scenarios { Reply, TestClient, wait }
+import server/scenarios { Reply, TestClient, kill, start, wait }
 import server/test_db
 import ./call { in_background, timed }
+import ./delays { listed }
 import ./main { add_account, admin, hold_lock, test_keys, with_server }
 import ./percentile { span }
+import ./rankings { percents }
 import ./requests { send, tamper }
 
 with scenarios
@@ -52,20 +54,27 @@ fn saved_names() -> Text {
 
 test "a team can be renamed again, and back to any name that it had" {
   with_three_requests(() => {
+    at_first = admin().get("/teams")
+    expect at_first.int_at("wait_us") == 400_000
+    expect percents(at_first) == "licensing=47.50 drm=25.00 cdn=17.50 player=10.00"
+
     for (from, to) in [("cdn", "edge"), ("edge", "delivery"), ("delivery", "cdn")] {
       reply = rename(from, to)
       expect reply.status() == 200 and reply.body == "\{\"from\":\"{from}\",\"to\":\"{to}\"\}"
     }
 
     expect saved_names() == "delivery>cdn edge>cdn"
+    expect admin().get("/teams").body == at_first.body
   })
 }
 
 test "a team needs no blame to be renamed, nor a complete request" {
   with_three_requests(() => {
     _ = send(admin(), "orphaned", [timed("disk", "lost", 0, 9)])
+    at_first = admin().get("/teams").body
     expect rename("stats", "metrics").status() == 200
     expect rename("disk_team", "storage").status() == 200
+    expect admin().get("/teams").body == at_first
   })
 }
 
@@ -98,6 +107,7 @@ test "a rename is refused for its names, then for its team, and then for a name 
     }
 
     expect saved_names() == "cdn>edge"
+    expect percents(admin().get("/teams")) == "licensing=47.50 drm=25.00 edge=17.50 player=10.00"
     expect rename("drm", "é".repeat(100)).status() == 200
   })
 }
@@ -222,5 +232,98 @@ test "a stored call keeps the name that it was uploaded with" {
     expect send(admin(), "r1", [span("cdn", "manifest", "play1000", 1000, 1040)]).int_at("added")
       == 0
     expect send(admin(), "r1", [span("edge", "manifest", "play1000", 1000, 1040)]).status() == 409
+  })
+}
+
+test "reports and lists show the new name, and nothing under the old, even after a restart" {
+  restarts = each(false, true)
+  with_three_requests(() => {
+    expect rename("cdn", "video/edge").status() == 200
+    if restarts {
+      kill()
+      start([])
+    }
+
+    ranking = admin().get("/teams")
+    expect percents(ranking) == "licensing=47.50 drm=25.00 video/edge=17.50 player=10.00"
+    expect ranking.int_at("teams.2.delay_us") == 70_000
+    expect admin().get("/requests/r1").text_at("chain.0.team") == "video/edge"
+    expect listed(admin().get("/delays?team=video%2Fedge")) == ["r1=40000", "r2=30000"]
+
+    expect admin().get("/teams/cdn").json_at("share") == `{"delay_us":0,"mean_us":0,"percent":0.00}`
+    for path in ["/teams/", "/releases/1/teams/", "/delays?team="] {
+      expect admin().get("{path}cdn").body == admin().get("{path}nobody").body
+    }
+
+    expect listed(admin().get("/delays?team=cdn")).is_empty()
+  })
+}
+
+test "merged teams' delays are added together, and so are their operations'" {
+  with_three_requests(() => {
+    _ = rename("drm", "licensing")
+    ranking = admin().get("/teams")
+    expect percents(ranking) == "licensing=72.50 cdn=17.50 player=10.00"
+    expect ranking.int_at("teams.0.delay_us") == 290_000
+      and ranking.int_at("teams.0.mean_us") == 96_667
+    expect percents(admin().get("/teams?slowest=1")) == "licensing=90.00 player=10.00"
+
+    own = admin().get("/teams/licensing")
+    expect percents(own, "operations") == "license=57.50 keys=15.00"
+    expect own.int_at("operations.0.delay_us") == 230_000
+      and own.int_at("operations.1.delay_us") == 60_000
+  })
+}
+
+test "a request that both merged teams delayed is listed once, with the sum" {
+  with_three_requests(() => {
+    _ = rename("drm", "licensing")
+    expect listed(admin().get("/delays?team=licensing")) == ["r3=180000", "r2=60000", "r1=50000"]
+    expect listed(admin().get("/delays?team=licensing&operation=license"))
+      == ["r3=120000", "r2=60000", "r1=50000"]
+  })
+}
+
+test "a release compares a merged team with both of its parts" {
+  with_three_requests(() => {
+    split = admin().get("/releases/1/teams")
+    expect split.text_at("teams.0.name") == "licensing"
+      and split.int_at("teams.0.change.mean_us") == 95_000
+    expect split.text_at("teams.3.name") == "drm"
+      and split.int_at("teams.3.change.mean_us") == -25_000
+
+    _ = rename("drm", "licensing")
+    merged = admin().get("/releases/1/teams")
+    expect merged.text_at("teams.0.name") == "licensing" and not merged.contains("drm")
+    for (reply, line) in [
+      (merged, "teams.0"),
+      (admin().get("/releases/1/teams/licensing"), "share"),
+    ] {
+      expect reply.json_at("{line}.before.percent") == "50.00"
+        and reply.json_at("{line}.after.percent") == "80.00"
+      expect reply.json_at("{line}.change") == `{"mean_us":70000,"percentage_points":30.00}`
+    }
+  })
+}
+
+test "what's uploaded later with the old name belongs to the renamed team" {
+  with_three_requests(() => {
+    _ = rename("cdn", "edge")
+    _ = send(admin(), "r2", [span("cdn", "segment", "play3000", 3090, 3095)])
+    _ = send(admin(), "r4", [span("cdn", "manifest", none, 5000, 5100)])
+
+    expect percents(admin().get("/teams")) == "licensing=38.00 edge=35.00 drm=20.00 player=7.00"
+    expect listed(admin().get("/delays?team=edge")) == ["r4=100000", "r1=40000", "r2=35000"]
+    expect admin().get("/requests/r4").text_at("chain.0.team") == "edge"
+    expect rename("cdn", "x").status() == 404
+  })
+}
+
+test "a list of delays goes on under the new name" {
+  with_three_requests(() => {
+    first = admin().get("/delays?team=cdn&limit=1")
+    _ = rename("cdn", "edge")
+    second = admin().get("/delays?team=edge&after={first.text_at("next")}")
+    expect listed(first) + listed(second) == ["r1=40000", "r2=30000"]
   })
 }
