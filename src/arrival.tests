@@ -8,7 +8,8 @@ import server/scenarios { Reply }
 import ./call { Call, Name }
 import ./delays { next_of }
 import ./main { admin, has_field, test_keys, with_server }
-import ./model { Line, Option, Period, Verdict }
+import ./model { History, Line, Option, Period, Verdict }
+import ./renames
 import ./requests { send }
 
 with scenarios
@@ -154,11 +155,11 @@ fn check_request(id: Str, calls: [Call], verdict: Verdict) {
   })
 }
 
-fn check_rankings(period: Period, query: Str) {
+fn check_rankings(period: Period, teams: [Name], query: Str) {
   expect admin().get("/teams?{query}").body
     == "\{{totals_json(period)},\"teams\":{ranking_json(period, none)}\}"
 
-  for team in names {
+  for team in teams {
     var members: List<Text> = [totals_json(period)]
     if period.requests > 0 {
       members.push(object("share", share_json(period, Line { team })))
@@ -191,12 +192,12 @@ fn check_delays(verdicts: Map<Text, Verdict>, period: Period, line: Line, query:
   })
 }
 
-fn check_release(before: Period, after: Period, query: Str) {
+fn check_release(before: Period, after: Period, teams: [Name], query: Str) {
   reply = admin().get("/releases/1/teams?hours=1&{query}")
   check_sides(reply, before, after)
   expect reply.json_at("teams") == shifts_json(before, after, none)
 
-  for team in names {
+  for team in teams {
     own = admin().get("/releases/1/teams/{team}?hours=1&{query}")
     check_sides(own, before, after)
     expect own.json_at("share") == "\{{shift_json(before, after, Line { team })}\}"
@@ -226,7 +227,7 @@ pub fn add_release() {
     == 201
 }
 
-pub fn check_everything(arrived: Map<Text, List<Call>>, edit rng: Rng) {
+pub fn check_everything(arrived: Map<Text, List<Call>>, edit rng: Rng, teams: [Name] = names) {
   var verdicts = Map<Text, Verdict>()
   for id, calls in arrived {
     verdict = model.verdict(calls)
@@ -235,24 +236,30 @@ pub fn check_everything(arrived: Map<Text, List<Call>>, edit rng: Rng) {
   }
 
   (percent, least_us) = (1 + rng.below(100), rng.below(17))
-  check_reports(verdicts, :all, "", edit rng)
-  check_reports(verdicts, :slowest(percent), "slowest={percent}", edit rng)
-  check_reports(verdicts, :min_duration_us(least_us), "min_duration_us={least_us}", edit rng)
+  check_reports(verdicts, teams, :all, "", edit rng)
+  check_reports(verdicts, teams, :slowest(percent), "slowest={percent}", edit rng)
+  check_reports(verdicts, teams, :min_duration_us(least_us), "min_duration_us={least_us}", edit rng)
 }
 
-fn check_reports(verdicts: Map<Text, Verdict>, option: Option, query: Str, edit rng: Rng) {
+fn check_reports(
+  verdicts: Map<Text, Verdict>,
+  teams: [Name],
+  option: Option,
+  query: Str,
+  edit rng: Rng,
+) {
   ever = model.period(verdicts.values(), 0, 2 * release_us, option)
   before = model.period(verdicts.values(), release_us - hour_us, release_us, option)
   after = model.period(verdicts.values(), release_us, release_us + hour_us, option)
-  check_release(before, after, query)
+  check_release(before, after, teams, query)
 
   for (period, window) in [
     (ever, ""),
     (before, "from={moment(before.from_us)}&to={moment(before.to_us)}&"),
   ] {
-    check_rankings(period, "{window}{query}")
+    check_rankings(period, teams, "{window}{query}")
 
-    (team, operation) = (names[rng.below(names.size)], names[rng.below(names.size)])
+    (team, operation) = (teams[rng.below(teams.size)], names[rng.below(names.size)])
     check_delays(verdicts, period, Line { team }, "{window}{query}")
     check_delays(verdicts, period, Line { team, operation }, "{window}{query}")
   }
@@ -279,6 +286,37 @@ test "however calls arrive, every report agrees with the model" (seed: u64) {
 
       expect known + added.sum() == arrived.values().sum(calls => calls.size)
       check_everything(arrived, edit rng)
+    }
+  })
+}
+
+// Uploads go on using the first three, whatever has become of them.
+const team_names: List<Name> = names + ["n0", "n1"]
+
+test "however teams are renamed between uploads, every report agrees with the model" (seed: u64) {
+  set_time_limit(5m)
+  with_server(() => {
+    add_release()
+
+    var rng = random.new(seed), arrived = Map<Text, List<Call>>(), histories = List<History>()
+    uploads = draw_uploads(edit rng)
+    for round in uploads.chunks(uploads.size.ceil_div(3)) {
+      for upload in round {
+        expect send(admin(), upload.request_id, upload.calls).status() == 200
+        for call in upload.calls {
+          arrived.get_or_insert(upload.request_id, []).push_unique(call)
+        }
+      }
+
+      stored = arrived.values().flat_map(calls => calls)
+      for _ in 0..rng.below(6) {
+        (from, to) =
+          (team_names[rng.below(team_names.size)], team_names[rng.below(team_names.size)])
+        expect renames.rename(from, to).status() == model.rename(edit histories, stored, from, to)
+      }
+
+      shown = Map.of_pairs(arrived.map((id, calls) => (id, model.renamed(calls, histories))))
+      check_everything(shown, edit rng, team_names)
     }
   })
 }

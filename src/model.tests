@@ -1,6 +1,6 @@
 // A slow model of what the service should say, written from NOTES.md. It shares no logic with the
 // service, and has to stay that way, or one slip could change both.
-import ./call { Call }
+import ./call { Call, Name }
 import ./share { Percent }
 
 // Walks back from the caller's end, for this one microsecond, and looks at every call at each step.
@@ -155,4 +155,29 @@ pub fn delays(verdicts: Map<Text, Verdict>, whole: Period, line: Line) -> List<D
     })
     .sorted_by(each => (each.delay_us, each.start_us, each.id[..]))
     .reversed()
+}
+
+// A team that has been renamed, with every name that it has had, including its current one.
+pub data History { name: Name, had: List<Name> }
+
+// The calls as they're to be shown.
+pub fn renamed(calls: [Call], histories: [History]) -> List<Call> {
+  calls.map(call => {
+    history = histories.first_where(each => each.had.has(call.team))
+    Call { ..copy call, team: history?.name else call.team }
+  })
+}
+
+// Returns the status of the reply.
+pub fn rename(edit histories: List<History>, calls: [Call], from: Name, to: Name) -> Int {
+  if from == to { return 400 }
+  if not renamed(calls, histories).any(call => call.team == from) { return 404 }
+  if histories.any(each => each.had.has(to) and each.name != to and each.name != from) {
+    return 409
+  }
+
+  joined = histories.filter(each => each.name == from or each.name == to)
+  histories.retain(each => not joined.has(each))
+  histories.push(History { name: to, had: joined.flat_map(each => each.had) + [from, to] })
+  200
 }

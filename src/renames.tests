@@ -327,3 +327,23 @@ test "a list of delays goes on under the new name" {
     expect listed(first) + listed(second) == ["r1=40000", "r2=30000"]
   })
 }
+
+test "while renames and uploads go on, a report has all of a team's delay under one name" {
+  with_three_requests(() => {
+    names = ["cdn", "edge", "delivery"]
+    _ = tasks.all(
+      () => tasks.map_index(9, i => rename(names[i % 3], names[(i + 1) % 3])),
+      () => tasks.map_index(9, i => send(admin(), "new{i}", [span("cdn", "manifest", none, 0, 1)])),
+      () => tasks.map_index(9, i => {
+        ranking = admin().get("/teams")
+        expect ranking.int_at("teams.size") == 4 and names.has(ranking.text_at("teams.2.name"))
+        expect ranking.int_at("teams.2.delay_us") == ranking.int_at("wait_us") - 330_000
+
+        own = admin().get("/teams/{names[i % 3]}")
+        expect [0, own.int_at("wait_us") - 330_000].has(own.int_at("share.delay_us"))
+      }),
+    )
+
+    expect admin().get("/teams").int_at("teams.2.delay_us") == 79_000
+  })
+}

@@ -11,6 +11,7 @@ import ./arrival
 import ./call { Call, timed }
 import ./main { admin, hold_lock, test_keys, with_server }
 import ./model
+import ./renames
 import ./requests { send }
 import ./rankings { percents }
 
@@ -46,6 +47,13 @@ test "stored requests are ranked by the new rules, with nothing sent again" {
     expect ranking.int_at("requests") == 1 and ranking.int_at("excluded_requests") == 1
     expect percents(ranking) == "drm=55.00 cdn=40.00 player=5.00"
     expect admin().get("/requests?status=invalid").text_at("items.0.id") == "absurd"
+  })
+}
+
+test "a team that was stored before renames existed can be renamed" {
+  upgrade(late_and_absurd, () => {
+    expect renames.rename("cdn", "drm").status() == 200
+    expect percents(admin().get("/teams")) == "drm=95.00 player=5.00"
   })
 }
 
