@@ -141,6 +141,32 @@ def try_crowded_request():
     ]
 
 
+def try_most_teams():
+    """There are MAX_CALLS + 1 teams already, so these make one more than a ranking may list."""
+    calls = nested(MAX_CALLS)
+    for each in calls:
+        each["team"] = "x" + each["team"][1:]
+    ask("/requests/teams/calls", {"calls": calls})
+    assert ask("/teams", status=422)["code"] == "window_too_large"
+
+    ask("/renames", {"from": calls[0]["team"], "to": calls[1]["team"]})
+    assert len(ask("/teams")["teams"]) == 20_000
+    check_chain("teams", MAX_CALLS)
+    assert ask("/requests/teams")["chain"][0]["team"] == calls[1]["team"]
+
+
+def try_racing_renames():
+    """Two servers rename two teams to each other. Both succeed, in either order, and one is left."""
+    pairs = [(f"{n:0200}", f"{n + 1:0200}") for n in range(100, 200, 2)]
+    with ThreadPoolExecutor(2) as pool:
+        for a, b in pairs:
+            bodies = [{"from": a, "to": b}, {"from": b, "to": a}]
+            list(pool.map(lambda body, port: ask("/renames", body, port=port), bodies, PORTS))
+
+    names = {team["name"] for team in ask("/teams")["teams"]}
+    assert all((a in names) != (b in names) for a, b in pairs)
+
+
 random.seed(1)
 servers = []
 try:
@@ -153,6 +179,8 @@ try:
     check_reports()
     try_longest_ranking()
     try_crowded_request()
+    try_most_teams()
+    try_racing_renames()
 finally:
     for server in servers:
         server.terminate()
