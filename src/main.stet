@@ -40,6 +40,26 @@ claim before reanalysis.stored_calls(_, id) inside db.transaction {
   reanalysis.lock_request(_, id) returned _
 }
 
+// In one transaction, a rename waits its turn, and then finds that its team has calls and that no
+// other team has given up the new name. No other code gets to write names.
+claim before access.former_names_to_write inside db.transaction { renames.lock_names returned _ }
+
+claim before renames.save(_, _, rename) inside db.transaction {
+  any renames.has_calls(_, _, team) returned found { team == rename.from and found }
+}
+
+claim before renames.save(_, _, rename) inside db.transaction {
+  any renames.given_up_by(_, _, name) returned team {
+    name == rename.to and (team is none or team == some(rename.from))
+  }
+}
+
+claim never uses access.former_names_to_write except [
+  renames.has_calls,
+  renames.given_up_by,
+  renames.save,
+]
+
 // Nothing else can write timings.
 claim never uses access.requests_to_write except [requests.lock_request, requests.save]
 claim never uses access.calls_to_write except [requests.stored_calls, requests.save]
@@ -83,12 +103,16 @@ claim before access.releases inside db.change, db.snapshot { access.hold_token r
 claim before access.requests inside db.snapshot { access.hold_token returned _ }
 claim before access.calls inside db.snapshot { access.hold_token returned _ }
 claim before access.blame inside db.snapshot { access.hold_token returned _ }
+claim before access.former_names inside db.snapshot { access.hold_token returned _ }
+claim before access.former_names_to_write inside db.transaction { access.hold_token returned _ }
+claim before access.calls_for_staff inside db.transaction { access.hold_token returned _ }
 claim before access.requests_to_write inside db.transaction { access.hold_token returned _ }
 claim before access.calls_to_write inside db.transaction { access.hold_token returned _ }
 claim before access.blame_to_write inside db.transaction { access.hold_token returned _ }
 
 // Work that may keep a connection for long queues first, so that it can't take all of them.
 claim before requests.lock_request inside slots.run_when_free { true }
+claim before renames.lock_names inside slots.run_when_free { true }
 claim before rankings.read_totals inside slots.run_when_free { true }
 claim before rankings.find_cutoff inside slots.run_when_free { true }
 claim before access.blame inside slots.run_when_free { true }

@@ -90,6 +90,9 @@ fn counted_blame(engineer: Engineer, window: Window, cutoff_us: Micros?) -> sql.
 data TotalsRow is Row { complete: Total, requests: Total, excluded_requests: Total, wait_us: Text }
 
 pub fn read_totals(edit tx: Tx, engineer: Engineer, window: Window, slow: Slow) -> Totals {
+  // So no rename can change a count, a wait, a percentile or a cutoff.
+  claim never uses access.former_names
+
   check_window(edit tx, engineer, window)
 
   // Only a complete request has a duration.

@@ -33,6 +33,9 @@ fn rename_team(admin: Admin, rename: Rename) -> Rename {
 }
 
 fn apply(edit tx: Tx, admin: Admin, rename: Rename) {
+  // A rename is never acknowledged unless it was passed to be saved.
+  claim if succeeds { save(_, _, rename) returned _ }
+
   admin.hold_token(edit tx)
   lock_names(edit tx)
 
@@ -92,6 +95,14 @@ pub fn current_names(edit tx: Tx, engineer: Engineer, found: Analysis) -> Map<Na
 }
 
 pub fn relabel(found: Analysis, names: Map<Name, Name>) -> Analysis {
+  // Only teams' names change, so no piece is moved, joined to another or lost.
+  claim found == Analysis { ..copy result, chain: found.chain }
+    and result.chain.size == found.chain.size
+  claim every at, wait in found.chain { wait == Wait { ..copy result.chain[at], team: wait.team } }
+  claim every at, wait in found.chain {
+    result.chain[at].team == (names.get(wait.team) else wait.team)
+  }
+
   Analysis {
     ..copy found,
     chain: found.chain.map(wait => Wait { ..copy wait, team: names.get(wait.team) else wait.team }),
