@@ -57,6 +57,22 @@ It then counts just the complete requests that lasted at least the cutoff, inclu
 
 Nothing is sampled. On four cores, a window of a million requests of three calls takes up to 3 s, or 9 s before Postgres has updated its statistics, and a release with a million on each side takes twice that.
 
+## Renaming a team
+When a team takes a new name, or a collector spells it differently, an admin can bring its history together:
+
+    api /renames --json '{"from": "drm", "to": "licensing"}'
+
+Chains, reports and lists of delays then show that team as licensing, for requests of any date. Collectors needn't change, since calls that are still uploaded as drm's count as licensing's. Asking about drm is like asking about any name that has no blame.
+
+**A merge can't be undone.** If a team is already called `to`, the two become one for good, so check the name first. Their delays are added together, as are those of their operations that share a name. A team can be renamed again, also back to a name that it had before, but that doesn't split it.
+
+A rename is refused, in this order, with:
+- 400, if either name is missing or isn't one that an upload would accept for a team, or if the two are the same.
+- 404, if no stored call belongs to a team that's now called `from`.
+- 409 and the code `name_given_up`, if a different team has given up `to`. Old links would otherwise lead to the wrong team.
+
+No timings are rewritten, so a rename takes under a second with a million small requests stored. A build from before renames existed still shows the names that were uploaded.
+
 ## Upgrading
 Requests that were stored before the 10 ms allowance and the 10-minute limit get both rules, with nothing sent again. The server analyzes them again, newest first. It spends up to 10 s on a first batch before it listens, and does the rest in the background, at about 700 small requests a second on four cores. A restart keeps what's been done. Meanwhile:
 - Uploads work as usual, and `GET /requests/:id` already follows the new rules.
@@ -79,6 +95,7 @@ Callers send a bearer token. An admin, such as the holder of ADMIN_TOKEN, may ca
 | `POST /releases`, `GET /releases`, `DELETE /releases/:id` | engineer | Records, lists and deletes releases |
 | `GET /releases/:id/teams?hours=24` | engineer | Each team's share for that long `before` and `after` the release, and the `change`, worst first |
 | `GET /releases/:id/teams/:team?hours=24` | engineer | The same for one team and its operations |
+| `POST /renames` | admin | Renames the team `from` to `to`, or merges it into the team of that name, and replies with both |
 | `POST /accounts` | admin | Adds an account with a `name` and a `role` |
 | `POST /accounts/:id/token` | admin | Issues its token, and ends the last one that was issued. It doesn't end ADMIN_TOKEN |
 | `GET /healthz` | none | Says whether the server is up |
@@ -89,7 +106,7 @@ A share has its total `delay_us`, its `mean_us` per request that the report coun
 Of the chain that's shown and saved, for any calls that are read from the database:
 - A request is complete exactly when it has one root, that lasts at most 10 minutes, and every call's parents lead to it. It's `too_long` exactly when the root's length is all that's wrong. It's incomplete exactly when a parent is missing, and lists just the missing ones. Unless it's complete, it has no chain and no blame, and starts with its earliest call.
 - A complete request's start and duration are its root's. The pieces of its chain never overlap, lie within the request, and add up exactly to its duration.
-- Each piece has the id, team and operation of one of the request's calls. All through the piece, the viewer was waiting for that call, and it was running and not waiting for a call of its own. src/blame.stet defines that, ties included, and only one call can fit it at a time.
+- Each piece has the id, team and operation of one of the request's calls, until its team's current name is put in for showing. All through the piece, the viewer was waiting for that call, and it was running and not waiting for a call of its own. src/blame.stet defines that, ties included, and only one call can fit it at a time.
 - No piece is blamed on a call that was marked as background or ended too long after its parent to qualify, or on anything below one. The root's own mark is ignored.
 - Of two siblings that ran at once for over 10 ms, at most one is blamed, however slow the other was.
 - The order of the calls never changes which one a microsecond is blamed on.
@@ -99,6 +116,11 @@ Of an upload:
 - Given the stored calls and the uploaded ones, those picked to be added are exactly the ones that aren't stored yet, each once. A contradiction is found exactly when two different calls share an id.
 - In one transaction, it asks for its request's lock, then reads that request's calls, and only then saves. What it passes to be saved is the analysis of those calls and the added ones. Reanalysis does the same with the stored calls alone. No other code calls the functions in src/access.stet that let timings be written.
 - It's only acknowledged once all of its new calls have been passed to be saved, and its receipt counts them.
+
+Of a rename:
+- In one transaction, it asks for the lock on names, is told that `from` has calls and that no different team has given up `to`, and only then saves. It's only acknowledged once it has been passed to be saved.
+- It calls none of the functions in src/access.stet that let timings be written, and a report's counts, `wait_us`, percentiles and cutoff are read without the table of former names.
+- Given the current names that were looked up, showing them on a chain changes each piece's team to its current name, and nothing else. No piece is moved, joined or lost.
 
 Of a report, given the totals and delays that the database returns:
 - A mean and a percentage are their totals' ratio, rounded to the nearest. A change is the share after less the share before, and is absent exactly when a side has no requests.
@@ -111,7 +133,7 @@ Of the places that are looked up among a window's durations, given that those ar
 
 Of the routes:
 - A route gets a table from src/access.stet only after it has called `hold_token` in the same transaction. Each table has its own claim, so a new one needs another.
-- An upload's lock, a report's totals, the search for a cutoff, and every read of blame for a report or a list of delays are asked for from inside a queue.
+- An upload's lock, a rename's lock, a report's totals, the search for a cutoff, and every read of blame for a report or a list of delays are asked for from inside a queue.
 - A report or a list asks for a window's delays only after it has passed the check for outdated blame, in the same snapshot.
 - A report asks for delays only with a window and a cutoff that it has read totals for, in the same snapshot.
 
@@ -119,18 +141,20 @@ The proofs stop at the SQL and the JSON: they don't know what a statement does, 
 
 ## What's checked at run time
 - The database checks at each commit that a request's saved blame adds up to its duration, that only complete requests have any, and that each blame row has its request's start.
+- It also checks that no team's current name is one that has been given up.
 - Each analysis checks that its calls' ids differ, and each share that its delay is within the total wait. The request fails if not.
 
 ## What's only tested
 - That the routes pass the right values to the proved functions, and reply with their answers.
 - The statements that lock, save, pick a window, sort its durations, apply a cutoff, add up the rankings and list delays, the order of a report's lines, and the windows around a release. src/arrival.tests sends drawn calls in shuffled, split, repeated and simultaneous uploads, and compares each request, ranking, release comparison and list of delays with the slow model in src/model.tests, with each option and with none. That covers counting a request whole, and a list's adding up to its report.
+- The statements that save a rename, find a team's calls and look up current names, and so a rename's refusals and the sums after a merge. src/arrival.tests also draws renames between uploads, and compares their replies and every report with the model.
 - That a list's pages keep their cutoff, and repeat or skip nothing, while uploads go on.
 - That a clock that's off by up to 5 ms moves blame no further than its own error, where calls take turns and last over 20 ms.
 - That outdated blame is found and replaced, and that reports are refused until then.
 - That `hold_token` refuses a replaced token, even for a call that was already under way.
 - That the queues are short enough to leave connections for other calls.
 - That a team's name is accepted exactly when its pages can be asked for.
-- That an upload is saved whole or not at all, whatever crashes.
+- That an upload or a rename is saved whole or not at all, whatever crashes.
 - Roles. One test finds every route, including any that's added later, and tries it as each role.
-- The largest requests, and uploads that race through two servers, which test/largest.py sends to the built program.
-- That reports on busy windows answer in time, even with stale statistics. test/busy_hours.py tries 30,000 requests to a window, and slow/million.sh, which is run by hand, a million.
+- The largest requests, and uploads and renames that race through two servers, which test/largest.py sends to the built program.
+- That renames, and reports on busy windows, answer in time, even with stale statistics. test/busy_hours.py tries 30,000 requests to a window, and slow/million.sh, which is run by hand, a million.
