@@ -26,6 +26,13 @@ data Rename is Json { from: TeamName, to: TeamName } where from != to, "needs tw
 
 // Looking for a team may read every call, so renames queue before they take a connection.
 fn rename_team(admin: Admin, rename: Rename) -> Rename {
+  // It can't write timings, even through an upload's or reanalysis's helpers.
+  claim never uses access.requests_to_write
+  claim never uses access.calls_to_write
+  claim never uses access.blame_to_write
+  claim never uses access.requests_to_reanalyze
+  claim never uses access.blame_to_reanalyze
+
   slots.run_when_free("renames", () => 1, forever, () => {
     db.transaction(tx => apply(edit tx, admin, rename))
     rename
