@@ -103,41 +103,43 @@ Callers send a bearer token. An admin, such as the holder of ADMIN_TOKEN, may ca
 A share has its total `delay_us`, its `mean_us` per request that the report counts, and its `percent` of the time that those viewers waited. Requests, delays and releases are listed 100 at a time: pass a page's `next` as `after`.
 
 ## What's proved
-Of the chain that's shown and saved, for any calls that are read from the database:
-- A request is complete exactly when it has one root, that lasts at most 10 minutes, and every call's parents lead to it. It's `too_long` exactly when the root's length is all that's wrong. It's incomplete exactly when a parent is missing, and lists just the missing ones. Unless it's complete, it has no chain and no blame, and starts with its earliest call.
+The proofs stop at the SQL and the JSON. They don't know what a statement reads, saves or locks, or how a reply is written, and they don't cover a route's passing on a proved answer. All of that is only tested. Nor do they rule out a panic, running out of time, or an upload, rename or report being refused when it shouldn't be.
+
+Of a request's chain, given the calls that were read from the database:
+- A request is complete exactly when it has one root, which lasts at most 10 minutes, and every call's parents lead to it. It's `too_long` exactly when the root's length is all that's wrong.
+- It's incomplete exactly when a parent is missing, and lists just the missing ones.
+- Unless it's complete, it has no chain and no blame, and starts with its earliest call.
 - A complete request's start and duration are its root's. The pieces of its chain never overlap, lie within the request, and add up exactly to its duration.
-- Each piece has the id, team and operation of one of the request's calls, until its team's current name is put in for showing. All through the piece, the viewer was waiting for that call, and it was running and not waiting for a call of its own. src/blame.stet defines that, ties included, and only one call can fit it at a time.
+- Each piece names one of the request's calls. All through the piece, the viewer was waiting for that call, and it was running and not waiting for a call of its own. src/blame.stet defines waiting, ties included, and only one call fits at a time.
 - No piece is blamed on a call that was marked as background or ended too long after its parent to qualify, or on anything below one. The root's own mark is ignored.
 - Of two siblings that ran at once for over 10 ms, at most one is blamed, however slow the other was.
 - The order of the calls never changes which one a microsecond is blamed on.
 - A request's blame for each team and operation is the sum of its pieces on the chain, and is at most 10 minutes in all.
 
 Of an upload:
-- Given the stored calls and the uploaded ones, those picked to be added are exactly the ones that aren't stored yet, each once. A contradiction is found exactly when two different calls share an id.
-- In one transaction, it asks for its request's lock, then reads that request's calls, and only then saves. What it passes to be saved is the analysis of those calls and the added ones. Reanalysis does the same with the stored calls alone. No other code calls the functions in src/access.stet that let timings be written.
-- It's only acknowledged once all of its new calls have been passed to be saved, and its receipt counts them.
+- It adds exactly the calls that aren't stored yet, each once. It finds a contradiction exactly when two different calls share an id.
+- In one transaction, it locks its request, reads the stored calls, and only then saves the analysis of those and the added ones. Reanalysis after an upgrade does the same with the stored calls alone.
+- A receipt is only made once all of the new calls have been handed over to be saved, and it counts them.
+- Only uploads and reanalysis use the functions in src/access.stet that let timings be written.
 
 Of a rename:
-- In one transaction, it asks for the lock on names, is told that `from` has calls and that no different team has given up `to`, and only then saves. It's only acknowledged once it has been passed to be saved.
-- It calls none of the functions in src/access.stet that let timings be written, and a report's counts, `wait_us`, percentiles and cutoff are read without the table of former names.
-- Given the current names that were looked up, showing them on a chain changes each piece's team to its current name, and nothing else. No piece is moved, joined or lost.
+- In one transaction, it locks the names, learns from the database that `from` has calls and that no different team has given up `to`, and only then saves.
+- A rename that gets 200 has been saved. The proved part is that its transaction can't succeed without the step that saves. That the 200 depends on that transaction is only tested.
+- It uses none of the functions that let timings be written. A report's counts, `wait_us`, percentiles and cutoff are read without looking at renames.
+- Showing current names on a chain changes each piece's team, and nothing else. No piece is moved, joined or lost. Finding the current names, and adding up a merged team's delays, are only tested.
 
-Of a report, given the totals and delays that the database returns:
-- A mean and a percentage are their totals' ratio, rounded to the nearest. A change is the share after less the share before, and is absent exactly when a side has no requests.
-- A release's comparison lists each name from either side once, and no other. Each side's delay is that name's own, and its share is of that side's totals.
-- The change in each percentile is after less before, and is absent exactly when a side lacks percentiles.
+Of a report, given the totals, delays and sorted durations that the database returns:
+- `mean_us` is the delay divided by the requests, and `percent` is its part of the wait. Both are rounded to the nearest.
+- A share's change is after less before, and is absent exactly when a side has no requests. A percentile's change is too, and is absent exactly when a side has no percentiles.
+- A release's comparison lists each name from either side once, and no other. Each side has that name's own delay, as a share of that side's totals.
+- The formula for a percentile picks the shortest duration that at least that percentage of the requests don't exceed.
+- The formula for `slowest=N` picks a cutoff that at least N% of the requests reach, and under N% exceed.
+- A report's delays and totals are asked for with the same window and cutoff, from one snapshot of the database.
+- A report, or a list of delays, first checks in that snapshot for requests that still need reanalysis.
 
-Of the places that are looked up among a window's durations, given that those are sorted and counted correctly:
-- A percentile's place has the shortest duration that at least that percentage of them don't exceed.
-- At least N% of them reach the cutoff for `slowest=N`, and under N% exceed it.
-
-Of the routes:
-- A route gets a table from src/access.stet only after it has called `hold_token` in the same transaction. Each table has its own claim, so a new one needs another.
-- An upload's lock, a rename's lock, a report's totals, the search for a cutoff, and every read of blame for a report or a list of delays are asked for from inside a queue.
-- A report or a list asks for a window's delays only after it has passed the check for outdated blame, in the same snapshot.
-- A report asks for delays only with a window and a cutoff that it has read totals for, in the same snapshot.
-
-The proofs stop at the SQL and the JSON: they don't know what a statement does, or how a reply is written. They cover calls that return, so they don't rule out a panic or running out of time.
+Of tokens and busy servers:
+- A route checks its caller's token again in each transaction, before it gets any of today's tables from src/access.stet. That the check refuses a replaced token is only tested, and some reads get past it (REVIEWS.md, bug 2).
+- Uploads and renames queue before they ask for their locks, and reports and lists of delays before they read their windows. That this leaves database connections for other callers is only tested, and it can fail while a token is being replaced (REVIEWS.md, bug 1).
 
 ## What's checked at run time
 - The database checks at each commit that a request's saved blame adds up to its duration, that only complete requests have any, and that each blame row has its request's start.
@@ -151,7 +153,7 @@ The proofs stop at the SQL and the JSON: they don't know what a statement does, 
 - That a list's pages keep their cutoff, and repeat or skip nothing, while uploads go on.
 - That a clock that's off by up to 5 ms moves blame no further than its own error, where calls take turns and last over 20 ms.
 - That outdated blame is found and replaced, and that reports are refused until then.
-- That `hold_token` refuses a replaced token, even for a call that was already under way.
+- That a replaced token is refused, even for a call that was already under way.
 - That the queues are short enough to leave connections for other calls.
 - That a team's name is accepted exactly when its pages can be asked for.
 - That an upload or a rename is saved whole or not at all, whatever crashes.
