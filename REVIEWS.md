@@ -40,3 +40,27 @@ All but the last follow README.md or NOTES.md. Each was tried, and could hurt a 
 - With a million requests and 257 teams merged into one, a rename took under 0.4 s, and a report under 3 s.
 
 Upgrading from an older build was read, and not run.
+
+## 2027-01-09, again, at 0bb4fa7
+No new bug. This review looked where the one above didn't, with the built program on Postgres 15. The code hasn't changed, so the three bugs above are still open, and weren't tried again.
+
+### For the owner to decide
+Each follows README.md, NOTES.md or the ticket, was tried, and could hurt a user. Times in the first two are ms from the start of a 1,000 ms root of player's.
+- **A short call can move all of a long sibling's blame to their parent.** With drm from 0 to 900, and an unmarked log call from 885 to 905, player got 980 ms and drm none. No clock has to be wrong.
+- **So can a clock error well inside the 10 ms allowance.** With drm from 0 to 1,000, and an unmarked log call from 980 to 999, drm got all 1,000 ms. With drm ending at 1,002, it got none, and player got 981. Both requests were ranked as usual.
+- **Changing a leaked ADMIN_TOKEN doesn't shut its holder out.** A token that they had issued to account 1, and one for an admin that they had added, could both still add admins afterward. No route lists accounts, so the owner has to find them in the database, or by trying each id.
+- **Reusing a request's id takes the earlier request out of its rankings, for good.** A second root that started a day later got 200, with the status `invalid`. The first day's `/teams` lost that request, and the root can't be deleted.
+- **Sending a large request one call at a time is very slow.** 2,000 calls with different operations took 74 s that way, and 0.07 s in one upload. Each upload took longer than the last. With one operation, 2,000 such uploads took 8 s.
+- **A team that the first build stored under a name that's now refused can't be mended.** After an upgrade, `"drm\n"` was ranked as a team of its own. Its page got 400, and so did renaming it to drm.
+
+NOTES.md only rules out a slash or a NUL in a request's id, but the ids `..`, `a;.` and one with a tab get 400 too.
+
+### What else was tried, and held
+- Upgrades from the builds at 1bf303b and 41be1f3, with 12,000 drawn requests that had late calls, absurd lengths and missing parents. The new server was killed three times and had its connections cut. Each report either got 503 or matched a database that only the new build had written. They also matched after both builds took uploads to the same requests at once. The older builds started again after a merge.
+- An upgrade with a million requests took 9 minutes, and the totals were right. Uploads went on throughout, in 0.12 s at most, and the newest hour's ranking was back within 40 s.
+- A link to the database that dropped replies, including those to commits, while callers retried. Each of 1,200 uploads, 60 renames and 60 releases counted once. A dump and restore kept the ranking and the former names.
+- With a request's lock and the renames' lock held from outside, the waiting calls got 503 at 30 s, and other uploads and reports didn't wait.
+- Idempotency keys that were repeated, shared between accounts or sent with a replaced token. Admins who replaced their own or each other's tokens at the same moment. A cursor taken to another server or another list.
+- Releases and windows in the years 0 and 12000, at a leap second, and with nanoseconds. About 1,900 team names made of slashes, dots, backslashes, semicolons and percent escapes, each of which had its pages exactly when it was accepted.
+- The largest replies, a chain and a comparison of 40,000 names, with names that need escaping, took under 0.6 s. 100 reads at once of a 10,000-call chain all got 200.
+- With a million requests: narrow and wide windows in turn on the same connections, 200 filtered lists at once, callers who hung up during reports, and a team with 5,300 former names. On its own, no report took over 5 s, and no rename over 0.5 s.
