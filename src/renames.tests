@@ -7,7 +7,7 @@ import ./delays { listed }
 import ./main { add_account, admin, hold_lock, test_keys, with_server }
 import ./percentile { span }
 import ./rankings { percents }
-import ./requests { send, tamper }
+import ./requests { keys_call, license_call, send, tamper, with_one_request }
 
 with scenarios
 with Keys, keys.KeyChecks = test_keys()
@@ -226,12 +226,49 @@ test "a chain shows the new name, and its pieces stay as they were" {
   })
 }
 
-test "a stored call keeps the name that it was uploaded with" {
-  with_three_requests(() => {
-    _ = rename("cdn", "edge")
-    expect send(admin(), "r1", [span("cdn", "manifest", "play1000", 1000, 1040)]).int_at("added")
-      == 0
-    expect send(admin(), "r1", [span("edge", "manifest", "play1000", 1000, 1040)]).status() == 409
+test "a stored call can be sent again under its team's new name, along with a new call" {
+  with_one_request(() => {
+    batch = [license_call("licensing"), keys_call("licensing")]
+    expect send(admin(), "r1", batch).status() == 409
+    expect admin().get("/requests/r1").int_at("call_count") == 2
+
+    _ = rename("drm", "licensing")
+    receipt = send(admin(), "r1", batch)
+    expect receipt.status() == 200
+    expect receipt.int_at("added") == 1 and receipt.int_at("call_count") == 3
+
+    ranking = admin().get("/teams")
+    expect percents(ranking) == "licensing=90.00 player=10.00"
+    expect ranking.int_at("teams.0.delay_us") == 90_000
+    expect send(admin(), "r1", [license_call("drm"), keys_call("drm")]).int_at("added") == 0
+  })
+}
+
+test "after a rename, a call with another team or another time still refuses its whole upload" {
+  with_one_request(() => {
+    _ = rename("drm", "licensing")
+    for changed in [license_call("cdn"), span("licensing", "license", "play1000", 1000, 1051)] {
+      expect send(admin(), "r1", [keys_call("licensing"), changed]).status() == 409
+    }
+
+    expect admin().get("/requests/r1").int_at("call_count") == 2
+    expect percents(admin().get("/teams")) == "licensing=50.00 player=50.00"
+  })
+}
+
+test "a call counts once under any of a merged team's names, even twice in one upload" {
+  with_one_request(() => {
+    _ = send(admin(), "r2", [span("cdn", "manifest", none, 2000, 2100)])
+    _ = rename("drm", "licensing")
+    _ = rename("licensing", "cdn")
+    for team in ["drm", "licensing", "cdn"] {
+      expect send(admin(), "r1", [license_call(team)]).int_at("added") == 0
+    }
+
+    expect send(admin(), "r1", [keys_call("drm"), keys_call("cdn")]).int_at("added") == 1
+    ranking = admin().get("/teams")
+    expect percents(ranking) == "cdn=95.00 player=5.00"
+    expect ranking.int_at("teams.0.delay_us") == 190_000
   })
 }
 

@@ -4,12 +4,26 @@ import server/scenarios { Reply, TestClient, wait }
 import server/test_db
 import ./call { timed }
 import ./main { add_account, admin, hold_lock, test_keys, with_server }
+import ./percentile { span }
 
 with scenarios
 with Keys, keys.KeyChecks = test_keys()
 
 pub fn send(client: TestClient, id: Str, calls: [Call]) -> Reply {
   client.post("/requests/{id}/calls", json.object().put("calls", copy calls).finish())
+}
+
+// The two children of r1's root.
+pub fn license_call(team: Name) -> Call { span(team, "license", "play1000", 1000, 1050) }
+pub fn keys_call(team: Name) -> Call { span(team, "keys", "play1000", 1050, 1090) }
+
+// r1 starts a second after a release. It has player's root of 100 ms and drm's `license_call`.
+pub fn with_one_request(scene: fn()) {
+  with_server(() => {
+    _ = admin().post("/releases", `{"name":"v2","released_at":"2027-01-15T08:00:00Z"}`)
+    _ = send(admin(), "r1", [span("player", "play", none, 1000, 1100), license_call("drm")])
+    scene()
+  })
 }
 
 fn saved_blame() -> Text {
