@@ -181,3 +181,16 @@ pub fn rename(edit histories: List<History>, calls: [Call], from: Name, to: Name
   histories.push(History { name: to, had: joined.flat_map(each => each.had) + [from, to] })
   200
 }
+
+// Returns how many calls the upload adds, or none if it's refused.
+pub fn upload(edit stored: List<Call>, uploaded: [Call], histories: [History]) -> Int? {
+  shown = renamed(stored + uploaded, histories)
+  if shown.any(a => shown.any(b => a.id == b.id and a != b)) { return none }
+
+  known = stored.size
+  for call in uploaded {
+    if not stored.any(each => each.id == call.id) { stored.push(call) }
+  }
+
+  stored.size - known
+}
