@@ -8,7 +8,7 @@ There are none.
 2. A background call gets no blame, and nor does anything that it called. That's one that's marked, or that ends too long after its parent to qualify: by over 10 ms, or by half of its length or more.
 3. No call is blamed for time when it wasn't running, or when it was waiting for a call of its own.
 4. A request with a missing parent is marked incomplete, and is in no ranking.
-5. The order in which calls arrive makes no difference, and a call that's sent twice counts once. That's unless an upload gets 409, since the calls that came first then stay.
+5. The order in which calls arrive makes no difference, and a call that's sent twice counts once, under whichever of its team's names it comes. That's unless an upload gets 409, since the calls that came first then stay.
 6. In a ranking of any window, the teams' delays add up to the time that viewers waited.
 7. Only collectors and admins upload timings, and only engineers and admins read them.
 8. Of two siblings that ran at once for over 10 ms, at most one is blamed.
@@ -30,7 +30,7 @@ There are none.
 - The root is always waited for, even if it's marked as background.
 - A request counts as soon as its calls form one tree, since a missing leaf leaves no trace. It's worked out again when more arrive.
 - A request that lacks a parent is incomplete, whatever else is wrong. Otherwise its flaw is the first of `several_roots`, `cycle` and `too_long` that applies. Only the root's length counts, since a background call may run for hours.
-- A stored call never changes. An upload that contradicts one gets 409, and none of that upload is saved. A call keeps the team's name that it was uploaded with, so after a rename it can be sent again with that name, and gets 409 with the new one.
+- A stored call never changes. An upload that contradicts one gets 409, and none of that upload is saved. Two calls with one id are the same call if they differ only in the team's name, and both names belong to one team when the upload is handled. That goes for merged teams, and for two copies in one upload.
 - A request stays ranked after one of its uploads is refused, so a refused call's time goes to its parent.
 - Each upload analyzes its whole request at once, so rankings don't lag behind uploads. That takes about 0.2 s at 9,000 calls with different operations.
 - Uploads to one request take turns, without holding up any others. One whose turn doesn't come within 30 s gets 503, and can be sent again.

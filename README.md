@@ -62,7 +62,7 @@ When a team takes a new name, or a collector spells it differently, an admin can
 
     api /renames --json '{"from": "drm", "to": "licensing"}'
 
-Chains, reports and lists of delays then show that team as licensing, for requests of any date. Collectors needn't change, since calls that are still uploaded as drm's count as licensing's. Asking about drm is like asking about any name that has no blame.
+Chains, reports and lists of delays then show that team as licensing, for requests of any date. Collectors needn't change, since calls that are still uploaded as drm's count as licensing's. One that does change can send a stored call again under the new name, and it still counts once. Asking about drm is like asking about any name that has no blame.
 
 **A merge can't be undone.** If a team is already called `to`, the two become one for good, so check the name first. Their delays are added together, as are those of their operations that share a name. A team can be renamed again, also back to a name that it had before, but that doesn't split it.
 
@@ -117,7 +117,7 @@ Of a request's chain, given the calls that were read from the database:
 - A request's blame for each team and operation is the sum of its pieces on the chain, and is at most 10 minutes in all.
 
 Of an upload:
-- It adds exactly the calls that aren't stored yet, each once. It finds a contradiction exactly when two different calls share an id.
+- It adds exactly the calls that aren't stored yet, each once. It finds a contradiction exactly when two calls share an id, and differ in more than being under two names of one team. It asks for the current name of every stored and uploaded call's team, but finding those is only tested.
 - In one transaction, it locks its request, reads the stored calls, and only then saves the analysis of those and the added ones. Reanalysis after an upgrade does the same with the stored calls alone.
 - A receipt is only made once all of the new calls have been handed over to be saved, and it counts them.
 - Only uploads and reanalysis use the functions in src/access.stet that let timings be written.
@@ -149,7 +149,7 @@ Of tokens and busy servers:
 ## What's only tested
 - That the routes pass the right values to the proved functions, and reply with their answers.
 - The statements that lock, save, pick a window, sort its durations, apply a cutoff, add up the rankings and list delays, the order of a report's lines, and the windows around a release. src/arrival.tests sends drawn calls in shuffled, split, repeated and simultaneous uploads, and compares each request, ranking, release comparison and list of delays with the slow model in src/model.tests, with each option and with none. That covers counting a request whole, and a list's adding up to its report.
-- The statements that save a rename, find a team's calls and look up current names, and so a rename's refusals and the sums after a merge. src/arrival.tests also draws renames between uploads, and compares their replies and every report with the model.
+- The statements that save a rename, find a team's calls and look up current names, and so a rename's refusals and the sums after a merge. src/arrival.tests also draws renames between uploads, and calls that are sent again under other names, and compares their replies and every report with the model.
 - That a list's pages keep their cutoff, and repeat or skip nothing, while uploads go on.
 - That a clock that's off by up to 5 ms moves blame no further than its own error, where calls take turns and last over 20 ms.
 - That outdated blame is found and replaced, and that reports are refused until then.

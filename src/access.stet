@@ -158,6 +158,10 @@ FormerNames is tables.Shared { name = "former_name" }
 
 pub fn former_names(_: Engineer) -> sql.Rows<FormerNames> { FormerNames.rows().read_only() }
 
+pub fn former_names_for_upload(_: Collector) -> sql.Rows<FormerNames> {
+  FormerNames.rows().read_only()
+}
+
 pub fn former_names_to_write(_: Admin) -> sql.Writable<FormerNames, sql.Everyone> {
   FormerNames.rows()
 }

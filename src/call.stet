@@ -48,26 +48,46 @@ pub spec fn are_same_calls(a: [Call], b: [Call]) -> Bool {
   (every call in a { b.has(call) }) and every call in b { a.has(call) }
 }
 
-// The uploaded call at this position has the id of another call, but not its contents.
+// Has the current name for names that teams have given up.
+pub type CurrentNames = Map<Name, Name>
+
+// Two copies of a call may differ in the team's name alone, if both names belong to one team.
+spec fn is_copy(call: Call, other: Call, names: CurrentNames) -> Bool {
+  call == Call { ..copy other, team: call.team }
+    and (names.get(call.team) else call.team) == (names.get(other.team) else other.team)
+}
+
+spec fn has_copy(calls: [Call], call: Call, names: CurrentNames) -> Bool {
+  any other in calls { is_copy(call, other, names) }
+}
+
+fn Call.renamed(self, names: CurrentNames) -> Call {
+  Call { ..copy self, team: names.get(@team) else @team }
+}
+
+// The uploaded call at this position has the id of another call, but isn't a copy of it.
 pub data Contradiction { position: Int }
 
-spec fn contradicts(call: Call, others: [Call]) -> Bool {
-  any other in others { other.id == call.id and other != call }
+spec fn contradicts(call: Call, others: [Call], names: CurrentNames) -> Bool {
+  any other in others { other.id == call.id and not is_copy(call, other, names) }
 }
 
 // Returns the uploaded calls that aren't stored yet, each once.
-pub fn unseen(stored: [Call], uploaded: [Call]) -> List<Call> {
+pub fn unseen(stored: [Call], uploaded: [Call], names: CurrentNames) -> List<Call> {
   // No call is lost or made up, and one that's sent twice counts once.
   claim if succeeds {
-    (every call in uploaded { stored.has(call) or result.has(call) })
-      and every call in result { uploaded.has(call) }
+    (every call in uploaded {
+      has_copy(stored, call, names) or has_copy(result, call, names)
+    }) and every call in result { uploaded.has(call) }
   }
 
   claim if succeeds and has_distinct_ids(stored) { has_distinct_ids(stored + result) }
 
   // Only a contradiction is refused, so a repeat never is.
   claim if has_distinct_ids(stored) {
-    fails == any call in uploaded { contradicts(call, stored) or contradicts(call, uploaded) }
+    fails == any call in uploaded {
+      contradicts(call, stored, names) or contradicts(call, uploaded, names)
+    }
   }
 
   var known = Map.of(stored, call => (call.id, call)), added = List<Call>()
@@ -80,13 +100,15 @@ pub fn unseen(stored: [Call], uploaded: [Call]) -> List<Call> {
     invariant every earlier in added { known.has(earlier.id) and uploaded.has(earlier) }
 
     // Each call so far is stored or added.
-    invariant every earlier in uploaded[..position] { stored.has(earlier) or added.has(earlier) }
+    invariant every earlier in uploaded[..position] {
+      has_copy(stored, earlier, names) or has_copy(added, earlier, names)
+    }
 
     // None is both, and none is added twice.
     invariant if has_distinct_ids(stored) { has_distinct_ids(stored + added) }
 
     if known.get(call.id) is some(earlier) {
-      if earlier != call { fail Contradiction { position } }
+      if earlier.renamed(names) != call.renamed(names) { fail Contradiction { position } }
     } else {
       known[call.id] = call
       added.push(call)

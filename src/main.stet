@@ -105,6 +105,7 @@ claim before access.calls inside db.snapshot { access.hold_token returned _ }
 claim before access.blame inside db.snapshot { access.hold_token returned _ }
 claim before access.former_names inside db.snapshot { access.hold_token returned _ }
 claim before access.former_names_to_write inside db.transaction { access.hold_token returned _ }
+claim before access.former_names_for_upload inside db.transaction { access.hold_token returned _ }
 claim before access.calls_for_staff inside db.transaction { access.hold_token returned _ }
 claim before access.requests_to_write inside db.transaction { access.hold_token returned _ }
 claim before access.calls_to_write inside db.transaction { access.hold_token returned _ }

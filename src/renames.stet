@@ -8,9 +8,9 @@ import server/db { Tx }
 import server/http
 import server/slots
 import server/verbs { Verbs }
-import ./access { Admin, Engineer, FormerNames }
+import ./access { Admin, FormerNames }
 import ./analysis { Analysis, Wait }
-import ./call { Name, fits_in_path }
+import ./call { CurrentNames, Name, fits_in_path }
 
 pub fn add_routes(edit router: http.Router<access.Bearer>) {
   // With a time limit of its own, a rename that's waiting doesn't use up the other routes' slots.
@@ -92,16 +92,20 @@ pub fn of_team<T: sql.Named>(
 
 data FormerName is Row { name: Name, current_name: Name }
 
-// Has the current name for each name on the chain that has been given up.
-pub fn current_names(edit tx: Tx, engineer: Engineer, found: Analysis) -> Map<Name, Name> {
-  teams = Set.of(found.chain.map(wait => wait.team)).keys()
+// This is one statement, so it sees a rename whole or not at all.
+pub fn current_names(
+  edit tx: Tx,
+  former_names: sql.Rows<FormerNames>,
+  teams: [Name],
+) -> CurrentNames {
+  asked = Set.of(teams).keys()
   given_up = tx.all<FormerName>(
-    "select * from {access.former_names(engineer)} where name in (select unnest({teams}::text[]))"
+    "select * from {former_names} where name in (select unnest({asked}::text[]))"
   )
   Map.of(given_up, former => (former.name, former.current_name))
 }
 
-pub fn relabel(found: Analysis, names: Map<Name, Name>) -> Analysis {
+pub fn relabel(found: Analysis, names: CurrentNames) -> Analysis {
   // Only teams' names change, so no piece is moved, joined to another or lost.
   claim found == Analysis { ..copy result, chain: found.chain }
     and result.chain.size == found.chain.size

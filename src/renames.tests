@@ -272,6 +272,26 @@ test "a call counts once under any of a merged team's names, even twice in one u
   })
 }
 
+test "uploads that waited their turn go by a rename that was saved meanwhile" {
+  with_one_request(() => {
+    (_, added, _) = tasks.all(
+      () => hold_lock("select id from request where id = 'r1' for update", 3s),
+      () => tasks.map_index(4, i => {
+        wait(1s)
+        batch = [license_call("licensing"), keys_call(["drm", "licensing"][i % 2])]
+        send(admin(), "r1", batch).int_at("added")
+      }),
+      () => {
+        wait(2s)
+        expect rename("drm", "licensing").status() == 200
+      },
+    )
+
+    expect added.sorted() == [0, 0, 0, 1]
+    expect percents(admin().get("/teams")) == "licensing=90.00 player=10.00"
+  })
+}
+
 test "reports and lists show the new name, and nothing under the old, even after a restart" {
   restarts = each(false, true)
   with_three_requests(() => {

@@ -51,7 +51,7 @@ fn add_calls(edit tx: Tx, collector: Collector, id: Str, uploaded: [Call]) -> Re
   // An upload is never acknowledged unless all of its new calls were passed to be saved.
   claim if succeeds {
     any stored_calls(_, _, read_id) returned stored {
-      read_id == id and any call.unseen(known, sent) returned added {
+      read_id == id and any call.unseen(known, sent, _) returned added {
         known == stored
           and sent == uploaded
           and result.added == added.size
@@ -61,11 +61,20 @@ fn add_calls(edit tx: Tx, collector: Collector, id: Str, uploaded: [Call]) -> Re
     }
   }
 
+  // Copies are told from contradictions by the names that were looked up for all of those calls.
+  claim before call.unseen(known, sent, names) {
+    any renames.current_names(_, _, teams) returned found {
+      found == names and every call in known + sent { teams.has(call.team) }
+    }
+  }
+
   collector.hold_token(edit tx)
   lock_request(edit tx, collector, id)
 
   stored = stored_calls(edit tx, collector, id)
-  added = call.unseen(stored, uploaded) catch e {
+  teams = (stored + uploaded).map(call => call.team)
+  names = renames.current_names(edit tx, access.former_names_for_upload(collector), teams)
+  added = call.unseen(stored, uploaded, names) catch e {
     fail error.conflict(
       "calls[{e.position}] differs from an earlier call with its id.",
       code: "call_differs",
@@ -158,6 +167,8 @@ fn show_request(engineer: Engineer, edit tx: Tx, id: Name) -> RequestView {
   if calls.is_empty() { fail error.not_found() }
 
   found = analysis.analyze(calls)
-  shown = renames.relabel(found, renames.current_names(edit tx, engineer, found))
+  teams = found.chain.map(wait => wait.team)
+  shown =
+    renames.relabel(found, renames.current_names(edit tx, access.former_names(engineer), teams))
   RequestView { id, call_count: calls.size, analysis: format.Flat(shown) }
 }
