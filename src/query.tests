@@ -1,8 +1,9 @@
 import keys
-import server/scenarios { anonymous }
+import server/scenarios { anonymous, fill_in_path, served_routes }
+import ./call { timed }
 import ./delays { listed }
 import ./main { add_account, admin, test_keys }
-import ./requests { with_one_request }
+import ./requests { send, with_one_request }
 
 with scenarios
 with Keys, keys.KeyChecks = test_keys()
@@ -44,5 +45,65 @@ test "an empty query is fine, as are a route's own names and any on the health c
 
     expect listed(admin().get("/delays?team=drm&operation=&min_duration_us=&after="))
       == ["r1=50000"]
+  })
+}
+
+// As README.md has them. A route that's added later takes none until it's listed here.
+fn names_taken(pattern: Str) -> List<Str> {
+  match pattern {
+    "/requests" => ["status", "min_duration_us", "after", "limit"]
+    "/teams" | "/teams/:team*" => ["from", "to", "slowest", "min_duration_us"]
+    "/delays" => ["team", "operation", "from", "to", "slowest", "min_duration_us", "after", "limit"]
+    "/releases" => ["after", "limit"]
+    "/releases/:id/teams" | "/releases/:id/teams/:team*" => ["hours", "slowest", "min_duration_us"]
+    else => []
+  }
+}
+
+// Each name that some route takes, with a value that it accepts.
+const samples: List<(Text, Text)> = [
+  ("status", "complete"),
+  ("team", "drm"),
+  ("operation", "license"),
+  ("from", "2027-01-15T08:00:00Z"),
+  ("to", "2027-01-15T09:00:00Z"),
+  ("hours", "1"),
+  ("slowest", "1"),
+  ("min_duration_us", "1"),
+  ("after", ""),
+  ("limit", "1"),
+]
+
+// No route takes these. Each is as it's sent.
+const strays: List<Text> = [
+  "x", "id", "Slowest", "slowest%5B%5D", "slowest.x", "slowest+", "a;slowest", "?slowest", "%00",
+  "%FF", "%zz",
+]
+
+test "every read either reads a query name or refuses it" {
+  set_time_limit(5m)
+  with_one_request(() => {
+    _ = send(admin(), "1", [timed("play", none, 0, 9)])  // So that 1 fits in any path.
+    for (method, pattern) in served_routes() {
+      if method != "GET" or pattern == "/healthz" { continue }
+
+      path = fill_in_path(pattern, ["1"])[0]
+      for (name, value) in samples + strays.map(name => (name, "1")) {
+        needed = if pattern == "/delays" and name != "team" { "team=drm&" } else { "" }
+        asked = "{path}?{needed}{name}"
+
+        // Nothing accepts a NUL, so that's only answered if it was ignored.
+        expect (asked, admin().get("{asked}=%00").status()) == (asked, 400)
+        if names_taken(pattern).has(name) {
+          expect (asked, admin().get("{asked}={value}").status()) == (asked, 200)
+        } else {
+          for rest in ["", "=", "={value}"] {
+            expect (asked, admin().get("{asked}{rest}").status()) == (asked, 400)
+          }
+        }
+      }
+
+      expect (path, admin().get("{path}?=1").status()) == (path, 400)
+    }
   })
 }
