@@ -21,6 +21,7 @@ There are none.
 15. A rename changes names alone. Every piece's times, and every count of requests, `wait_us`, percentile and cutoff, stay as they were.
 16. In any report, the new name's delay is the sum of what the two names had before the rename.
 17. Only admins rename teams, and a name that a team has given up never passes to a different team, except by their merging.
+18. No read is answered as if a query name that it doesn't take hadn't been sent. `/healthz` is the one exception.
 
 ## Other rules
 - A call that seems to start before its parent is blamed only from its parent's start.
@@ -39,6 +40,7 @@ There are none.
 - A request starts when its root does. While it's incomplete or invalid, it's listed and counted as excluded at its earliest call's start, so a late call can move it to another window.
 - Times are cut to whole microseconds. A window includes its `from` and not its `to`. A request that starts at the moment of a release is after it, and a release's windows take no account of other releases.
 - A complete request that took no time counts toward percentiles and cutoffs, and is in no list of delays.
+- A query name that a read doesn't take is refused after 401 and 403, and before its other inputs are read. Only the first such name is given. Routes that write ignore their query.
 - An empty `slowest=` gets 400, as an empty `team=` does. An empty `min_duration_us=`, `operation=` or `after=` is the same as leaving it out.
 - A later page of delays takes its cutoff from `after`, whichever valid option comes with it. A request that changes between pages may be on both or on neither.
 - A server works on six rankings, comparisons or lists of delays at once, and three for one account. The rest wait, and each has 30 s in all.

@@ -100,7 +100,9 @@ Callers send a bearer token. An admin, such as the holder of ADMIN_TOKEN, may ca
 | `POST /accounts/:id/token` | admin | Issues its token, and ends the last one that was issued. It doesn't end ADMIN_TOKEN |
 | `GET /healthz` | none | Says whether the server is up |
 
-A share has its total `delay_us`, its `mean_us` per request that the report counts, and its `percent` of the time that those viewers waited. Requests, delays and releases are listed 100 at a time: pass a page's `next` as `after`.
+A share has its total `delay_us`, its `mean_us` per request that the report counts, and its `percent` of the time that those viewers waited. Requests, delays and releases are listed 100 at a time: pass a page's `next` as `after`, and a `limit` for fewer.
+
+Every GET but `/healthz` answers 400 to a query name that it doesn't take, even with an empty value, and gives that name as the error's `field`.
 
 ## What's proved
 The proofs stop at the SQL and the JSON. They don't know what a statement reads, saves or locks, or how a reply is written, and they don't cover a route's passing on a proved answer. All of that is only tested. Nor do they rule out a panic, running out of time, or an upload, rename or report being refused when it shouldn't be.
@@ -156,6 +158,7 @@ Of tokens and busy servers:
 - That a replaced token is refused, even for a call that was already under way.
 - That the queues are short enough to leave connections for other calls.
 - That a team's name is accepted exactly when its pages can be asked for.
+- That a read refuses the query names that it doesn't take, and reads the rest. One test finds every GET route, including any that's added later, and tries each name on it.
 - That an upload or a rename is saved whole or not at all, whatever crashes.
 - Roles. One test finds every route, including any that's added later, and tries it as each role.
 - The largest requests, and uploads and renames that race through two servers, which test/largest.py sends to the built program.

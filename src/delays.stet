@@ -8,6 +8,7 @@ import server/owned
 import server/verbs { Verbs }
 import ./access { Engineer }
 import ./call { Micros }
+import ./query { Only }
 import ./rankings { Slow, Window }
 import ./renames
 
@@ -23,6 +24,7 @@ data Delayed is Json, Row { id: Text, started_at: Moment, duration_us: Micros, d
 
 fn list_delays(
   engineer: Engineer,
+  _: Only<Suspect, Window, Slow, owned.Wanted<100>>,
   suspect: Suspect,
   window: Window,
   slow: Slow,

@@ -12,6 +12,7 @@ import server/verbs { Verbs }
 import ./access { Engineer }
 import ./call { Micros }
 import ./percentile { Percentiles, WholePercent, cutoff_place, portion }
+import ./query { Only }
 import ./renames
 import ./share { Delay, Share, Total, Totals }
 
@@ -230,7 +231,7 @@ fn ranked(totals: Totals, delays: [Delay]) -> List<Ranked> {
 
 data Ranking is Json { totals: Flat<Totals>, teams: List<Ranked> }
 
-fn rank_teams(engineer: Engineer, window: Window, slow: Slow) -> Ranking {
+fn rank_teams(engineer: Engineer, _: Only<Window, Slow>, window: Window, slow: Slow) -> Ranking {
   report(engineer, tx => {
     totals = read_totals(edit tx, engineer, window, slow)
     delays = team_delays(edit tx, engineer, window, totals.cutoff_us)
@@ -240,7 +241,13 @@ fn rank_teams(engineer: Engineer, window: Window, slow: Slow) -> Ranking {
 
 data TeamReport is Json { totals: Flat<Totals>, share: Share?, operations: List<Ranked> }
 
-fn show_team(engineer: Engineer, team: http.WithSlashes, window: Window, slow: Slow) -> TeamReport {
+fn show_team(
+  engineer: Engineer,
+  _: Only<Window, Slow>,
+  team: http.WithSlashes,
+  window: Window,
+  slow: Slow,
+) -> TeamReport {
   report(engineer, tx => {
     totals = read_totals(edit tx, engineer, window, slow)
     delays = operation_delays(edit tx, engineer, window, totals.cutoff_us, team.text)

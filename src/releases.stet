@@ -10,6 +10,7 @@ import server/row_ids { Id }
 import server/verbs { Verbs }
 import ./access { Engineer, Releases }
 import ./comparison { NamedShift, PercentileChange, Shift, Sides }
+import ./query { Only }
 import ./rankings { Slow, Window }
 
 pub fn add_routes(edit router: http.Router<access.Bearer>) {
@@ -38,7 +39,12 @@ fn add_release(engineer: Engineer, edit tx: Tx, new: NewRelease) -> Created<Rele
   Created(release)
 }
 
-fn list_releases(engineer: Engineer, edit tx: Tx, paging: owned.Wanted<100>) -> db.Page<Release> {
+fn list_releases(
+  engineer: Engineer,
+  edit tx: Tx,
+  _: Only<owned.Wanted<100>>,
+  paging: owned.Wanted<100>,
+) -> db.Page<Release> {
   tx.page<Release>(access.releases(engineer), "released_at desc, id desc", paging.page())
 }
 
@@ -79,7 +85,13 @@ data TeamShifts is Json {
   teams: List<NamedShift>,
 }
 
-fn compare_teams(engineer: Engineer, id: Id<Releases>, reach: Reach, slow: Slow) -> TeamShifts {
+fn compare_teams(
+  engineer: Engineer,
+  _: Only<Reach, Slow>,
+  id: Id<Releases>,
+  reach: Reach,
+  slow: Slow,
+) -> TeamShifts {
   rankings.report(engineer, tx => {
     around = look_around(edit tx, engineer, id, reach, slow)
     before = rankings.team_delays(edit tx, engineer, around.before, around.sides.before.cutoff_us)
@@ -103,6 +115,7 @@ data OperationShifts is Json {
 
 fn compare_operations(
   engineer: Engineer,
+  _: Only<Reach, Slow>,
   id: Id<Releases>,
   team: http.WithSlashes,
   reach: Reach,

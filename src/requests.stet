@@ -12,6 +12,7 @@ import server/verbs { Verbs }
 import ./access { Collector, Engineer }
 import ./analysis { Analysis, Culprit, Status }
 import ./call { Call, Micros, Name, fits_in_path }
+import ./query { Only }
 import ./renames
 
 // Each upload analyzes its whole request again, so this bounds an upload's work.
@@ -151,6 +152,7 @@ data Summary is Json, Row { id: Text, status: Status, started_at: Moment, durati
 fn list_requests(
   engineer: Engineer,
   edit tx: Tx,
+  _: Only<Filter, owned.Wanted<100>>,
   filter: Filter,
   paging: owned.Wanted<100>,
 ) -> Page<Summary> {
@@ -162,7 +164,7 @@ fn list_requests(
 
 data RequestView is Json { id: Text, call_count: Int, analysis: format.Flat<Analysis> }
 
-fn show_request(engineer: Engineer, edit tx: Tx, id: Name) -> RequestView {
+fn show_request(engineer: Engineer, edit tx: Tx, _: Only, id: Name) -> RequestView {
   calls = tx.all<Call>("select * from {access.calls(engineer)} where request_id = {id}")
   if calls.is_empty() { fail error.not_found() }
 
