@@ -3,7 +3,7 @@ import keys
 import tasks
 import server/scenarios { Reply, TestClient, wait }
 import ./call { timed }
-import ./main { add_account, admin, hold_lock, test_keys, with_token }
+import ./main { add_account, admin, hold_lock, sample_calls, test_keys, with_token }
 import ./requests { send, with_one_request }
 
 with scenarios
@@ -62,5 +62,86 @@ test "reads that arrive while their token is being replaced get 401" {
     while_replacing(leaver, () => {
       expect read_at_once(leaver, count).map(reply => reply.status()) == List.filled(count, 401)
     })
+  })
+}
+
+// Each call is answered within a second. Request 1 is the one that the sample calls upload to.
+fn check_is_served(bystander: TestClient, paths: [Str] = ["/requests", "/requests/r1", "/teams"]) {
+  hurried = bystander.with_timeout(1s)
+  expect send(hurried, "1", [timed("play", none, 0, 9)]).end is :status(200)
+  for path in paths { expect (path, hurried.get(path).end) == (path, :status(200)) }
+}
+
+// Sends `count` of the calls with an admin's token that's being replaced.
+fn check_crowd(calls: [(Role, Str, Str, Str)], count: Int) {
+  with_one_request(() => {
+    (leaver, bystander) = (add_account(:admin), add_account(:admin))
+    while_replacing(leaver, () => {
+      _ = tasks.all(
+        () => tasks.map_index(count, i => {
+          (_, method, path, body) = calls[i % calls.size]
+          expect (method, path, leaver.call(method, path, body).status()) == (method, path, 401)
+        }),
+        () => {
+          wait(1s)
+          check_is_served(bystander)
+        },
+      )
+    })
+  })
+}
+
+test "on any route, calls with a token that's being replaced get 401, and hold up nobody" {
+  set_time_limit(5m)
+  check_crowd([sample_calls()[each(0..sample_calls().size)]], 20)
+}
+
+test "so do more of them than the server runs at once" {
+  set_time_limit(5m)
+  check_crowd(sample_calls(), 1400)
+}
+
+// Six is as many reports as run at once.
+test "however often busy accounts' tokens are asked for, the replacements hold up nobody" {
+  set_time_limit(5m)
+  (accounts, times) = each((1, 20), (6, 1), (6, 4))
+  with_one_request(() => {
+    leavers = List.filled_by(accounts, _ => add_account(:engineer))
+    bystander = add_account(:admin)
+    (_, _, issued, _) = tasks.all(
+      () => hold_lock("lock table release", 10s),
+      () => tasks.map_index(accounts, i => {
+        wait(1s)
+        expect leavers[i].get("/releases/1/teams").status() == 200
+      }),
+      () => tasks.map_index(accounts * times, i => {
+        wait(2s)
+        admin().post("/accounts/{2 + i % accounts}/token", "").text_at("token")
+      }),
+      () => {
+        wait(3s)
+        for client in [bystander, admin()] {
+          check_is_served(client, ["/requests", "/requests/r1"])
+        }
+      },
+    )
+
+    expect issued.count(token => with_token("successor", token).get("/requests").status() == 200)
+      == accounts
+  })
+}
+
+test "a replacement whose turn doesn't come gets 503, and the last token stays" {
+  with_one_request(() => {
+    engineer = add_account(:engineer)
+    _ = tasks.all(
+      () => hold_lock("select pg_advisory_xact_lock_shared(2)", 40s),
+      () => tasks.map_index(2, _ => {
+        wait(1s)
+        expect admin().with_timeout(1m).post("/accounts/2/token", "").status() == 503
+      }),
+    )
+
+    expect engineer.get("/requests/r1").status() == 200
   })
 }

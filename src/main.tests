@@ -6,7 +6,7 @@ import sql
 import tasks
 import server/access_test { Customer }
 import server/db { Schema }
-import server/scenarios { Reply, TestClient, anonymous, as_user, wait }
+import server/scenarios { Reply, TestClient, anonymous, as_user, fill_in_path, served_routes, wait }
 import server/test_db
 
 const admin_token: Str = "the admin's token for tests"
@@ -75,27 +75,41 @@ test "an admin whose token has ended can't issue a new one from a call that they
   })
 }
 
+// A well-formed call to each route that needs a token, with the role that it needs.
+pub fn sample_calls() -> List<(Role, Str, Str, Str)> {
+  upload = `{"calls":[{"id":"a","team":"t","operation":"o","start_us":0,"end_us":1}]}`
+  release = `{"name":"first","released_at":"2027-03-01T00:00:00Z"}`
+  blank = "    "
+  [
+    (Role.admin, "POST", "/accounts", `{"name":"me","role":"admin"}`),
+    (Role.admin, "POST", "/accounts/1/token", blank),
+    (Role.admin, "POST", "/renames", `{"from":"t","to":"u"}`),
+    (Role.collector, "POST", "/requests/1/calls", upload),
+    (Role.engineer, "GET", "/requests", blank),
+    (Role.engineer, "GET", "/requests/1", blank),
+    (Role.engineer, "GET", "/teams", blank),
+    (Role.engineer, "GET", "/teams/1", blank),
+    (Role.engineer, "GET", "/delays?team=t", blank),
+    (Role.engineer, "POST", "/releases", release),
+    (Role.engineer, "GET", "/releases", blank),
+    (Role.engineer, "GET", "/releases/1/teams", blank),
+    (Role.engineer, "GET", "/releases/1/teams/1", blank),
+    (Role.engineer, "DELETE", "/releases/1", blank),
+  ]
+}
+
+test "there's a sample call for every route" {
+  with_server(() => {
+    sampled = sample_calls().map(((_, method, path, _)) => "{method} {path.cut('?').0}")
+    for (method, pattern) in served_routes() {
+      expect pattern == "/healthz" or sampled.has("{method} {fill_in_path(pattern, ["1"])[0]}")
+    }
+  })
+}
+
 test "no route serves a call whose token was replaced while its body was arriving" {
   with_server(() => {
-    upload = `{"calls":[{"id":"a","team":"t","operation":"o","start_us":0,"end_us":1}]}`
-    release = `{"name":"first","released_at":"2027-03-01T00:00:00Z"}`
-    blank = "    "
-    for i, (role, method, path, body) in [
-      (Role.admin, "POST", "/accounts", `{"name":"me","role":"admin"}`),
-      (Role.admin, "POST", "/accounts/1/token", blank),
-      (Role.admin, "POST", "/renames", `{"from":"t","to":"u"}`),
-      (Role.collector, "POST", "/requests/r/calls", upload),
-      (Role.engineer, "GET", "/requests", blank),
-      (Role.engineer, "GET", "/requests/r", blank),
-      (Role.engineer, "GET", "/teams", blank),
-      (Role.engineer, "GET", "/teams/t", blank),
-      (Role.engineer, "GET", "/delays?team=t", blank),
-      (Role.engineer, "POST", "/releases", release),
-      (Role.engineer, "GET", "/releases", blank),
-      (Role.engineer, "GET", "/releases/1/teams", blank),
-      (Role.engineer, "GET", "/releases/1/teams/t", blank),
-      (Role.engineer, "DELETE", "/releases/1", blank),
-    ] {
+    for i, (role, method, path, body) in sample_calls() {
       leaver = add_account(role).with_slow_body(1s)
       (held, _) = tasks.all(
         () => leaver.call(method, path, body),
