@@ -22,6 +22,7 @@ There are none.
 16. In any report, the new name's delay is the sum of what the two names had before the rename.
 17. Only admins rename teams, and a name that a team has given up never passes to a different team, except by their merging.
 18. No read is answered as if a query name that it doesn't take hadn't been sent. `/healthz` is the one exception.
+19. Replacing a token holds up no other account's uploads or reads, and a call that waited for the replacement with the old token gets 401.
 
 ## Other rules
 - A call that seems to start before its parent is blamed only from its parent's start.
@@ -52,6 +53,6 @@ There are none.
 - After a rename, a list of delays goes on under the new name, with the same `after`. A merge changes the requests whose delay it adds to, so later pages may miss those.
 - Percentages are rounded one by one, so they may not add up to exactly 100.
 - A report gets 422 if the wait that it counts doesn't fit in 63 bits, or if it has over 20,000 teams, or operations of one team, to rank. Merged teams count as one. A list of delays has neither limit.
-- Issuing a token waits for the transactions that are using the last one. Any other call that's under way with it gets 401.
+- Issuing a token waits for the transactions that are using the last one. Any other call with it gets 401, without waiting to see whether the replacement is saved. One account's replacements take turns. One whose turn doesn't come within 30 s gets 503, and the last token then works again.
 - ADMIN_TOKEN is account 1's, and only a change of that setting ends it. A token that was issued to account 1 outlasts such a change. Accounts can't be listed or deleted, so to shut one out, issue a token and discard it.
 - Timings are kept forever, and requests can't be deleted.

@@ -140,8 +140,8 @@ Of a report, given the totals, delays and sorted durations that the database ret
 - A report, or a list of delays, first checks in that snapshot for requests that still need reanalysis.
 
 Of tokens and busy servers:
-- A route checks its caller's token again in each transaction, before it gets any of today's tables from src/access.stet. That the check refuses a replaced token is only tested, and some reads get past it (REVIEWS.md, bug 2).
-- Uploads and renames queue before they ask for their locks, and reports and lists of delays before they read their windows. That this leaves database connections for other callers is only tested, and it can fail while a token is being replaced (REVIEWS.md, bug 1).
+- A route checks its caller's token again in each transaction, before it gets any of today's tables from src/access.stet. That the check refuses a replaced token is only tested.
+- Uploads, renames and tokens' replacements queue before they ask for their locks, and reports and lists of delays before they read their windows. That this leaves database connections for other callers is only tested.
 
 ## What's checked at run time
 - The database checks at each commit that a request's saved blame adds up to its duration, that only complete requests have any, and that each blame row has its request's start.
@@ -155,7 +155,7 @@ Of tokens and busy servers:
 - That a list's pages keep their cutoff, and repeat or skip nothing, while uploads go on.
 - That a clock that's off by up to 5 ms moves blame no further than its own error, where calls take turns and last over 20 ms.
 - That outdated blame is found and replaced, and that reports are refused until then.
-- That a replaced token is refused, even for a call that was already under way.
+- That a replaced token is refused, even for a call that was already under way. So is one that's being replaced, on every route, and neither those calls nor the replacement hold up other accounts.
 - That the queues are short enough to leave connections for other calls.
 - That a team's name is accepted exactly when its pages can be asked for.
 - That a read refuses the query names that it doesn't take, and reads the rest. One test finds every GET route, including any that's added later, and tries each name on it.

@@ -64,7 +64,7 @@ pub Admin is verbs.Caller<Bearer> {
   }
 }
 
-// So does a rename.
+// So do a rename and a token's replacement.
 pub fn Admin.hold_token(self, edit tx: Tx) { hold_token(edit tx, http.caller_of_staff(@staff)) }
 
 // The first migration adds this account, which is an admin.
@@ -94,20 +94,25 @@ fn find_bearer(take hash: [u8; 32]) -> auth.LookupResult<Bearer> {
 fn account_name(bearer: Bearer) -> Text { "{bearer.account_id}" }
 
 // A token can be replaced after `sign_in`, while its call's body arrives or the call waits its
-// turn. This fails if it has been, and otherwise keeps it from being replaced until the transaction
-// ends. It doesn't lock the account's row, since a busy caller could then hold that forever.
+// turn. This fails if it has been, or is being, and otherwise keeps it from being replaced until
+// the transaction ends. It doesn't lock the account's row, which a busy caller could hold forever.
 fn hold_token(edit tx: Tx, caller: SignedIn<Bearer>) {
   hash = caller.id.token_hash else return
-  _ = tx.one<Int>("select 1 from pg_advisory_xact_lock_shared({caller.id.account_id})")
+
+  // Postgres refuses this lock while `lock_token` has it or is waiting for it. Waiting here would
+  // keep a connection from other callers, and a snapshot would go on seeing the old token.
+  is_held = tx.one<Bool>("select pg_try_advisory_xact_lock_shared({caller.id.account_id})")
+  if is_held != some(true) { fail error.new(401, "That token is being replaced.") }
 
   own = Accounts.readable(caller.owner())
   found = tx.one<Int>("select id from {own} where token_hash = {hash}")
   if found is none { fail error.new(401, "That token has been replaced.") }
 }
 
-// Waits for the transactions that hold the account's token. Later ones then wait for this one.
+// Waits for the transactions that hold the account's token. Later ones are refused meanwhile. It's
+// a read, since a write would be sent along with the commit, and be saved even after time ran out.
 pub fn lock_token(_: Admin, edit tx: Tx, account_id: Int) {
-  tx.execute("select pg_advisory_xact_lock({account_id})")
+  _ = tx.one<Int>("select 1 from pg_advisory_xact_lock({account_id})")
 }
 
 // ## Tables

@@ -98,7 +98,10 @@ claim before rankings.operation_delays(_, _, window, cutoff_us, _) inside db.sna
 
 // Whatever a route reads or writes, the caller's token is held by the same transaction. So nothing
 // is done with a token once it has been replaced.
-claim before access.accounts_for_staff inside db.change { access.hold_token returned _ }
+claim before access.accounts_for_staff inside db.change, db.transaction {
+  access.hold_token returned _
+}
+
 claim before access.releases inside db.change, db.snapshot { access.hold_token returned _ }
 claim before access.requests inside db.snapshot { access.hold_token returned _ }
 claim before access.calls inside db.snapshot { access.hold_token returned _ }
@@ -114,6 +117,7 @@ claim before access.blame_to_write inside db.transaction { access.hold_token ret
 // Work that may keep a connection for long queues first, so that it can't take all of them.
 claim before requests.lock_request inside slots.run_when_free { true }
 claim before renames.lock_names inside slots.run_when_free { true }
+claim before access.lock_token inside slots.run_when_free { true }
 claim before rankings.read_totals inside slots.run_when_free { true }
 claim before rankings.find_cutoff inside slots.run_when_free { true }
 claim before access.blame inside slots.run_when_free { true }
