@@ -4,7 +4,8 @@ import server/scenarios { Reply }
 import server/test_db
 import ./call { Name, in_background, labeled, timed }
 import ./main { admin, test_keys, with_server }
-import ./requests { send }
+import ./renames
+import ./requests { keys_call, send, with_one_request }
 
 with scenarios
 with Keys, keys.KeyChecks = test_keys()
@@ -167,6 +168,19 @@ test "a team's name that ends in a newline is refused, since its page couldn't b
     reply = send(admin(), "r", calls)
     expect reply.status() == 400 and reply.contains("calls[1]")
     expect admin().get("/teams").int_at("teams.size") == 0
+  })
+}
+
+// U+FFFD, which is what a bad byte decodes to.
+pub const bad_byte: Name = "\u{fffd}"
+
+test "a team can't be given the name U+FFFD, since its page couldn't be asked for" {
+  with_one_request(() => {
+    expect send(admin(), "r1", [keys_call(bad_byte)]).status() == 400
+    expect renames.rename("drm", bad_byte).status() == 400
+
+    expect send(admin(), "r1", [keys_call("x{bad_byte}")]).status() == 200
+    expect admin().get("/teams/x%EF%BF%BD").int_at("share.delay_us") == 40_000
   })
 }
 

@@ -1,6 +1,6 @@
 import keys
 import tasks
-import server/scenarios { Reply, TestClient, wait }
+import server/scenarios { Reply, TestClient, anonymous, wait }
 import server/test_db
 import ./call { timed }
 import ./main { add_account, admin, hold_lock, test_keys, with_server }
@@ -87,6 +87,18 @@ test "a malformed call is refused" {
 
     expect send(admin(), "r", []).status() == 400
     expect admin().get("/requests/r").status() == 404
+  })
+}
+
+test "an upload to an id that a request can't have gets 400, and not 404" {
+  with_server(() => {
+    root = timed("play", none, 0, 9)
+    expect send(admin(), "x".repeat(200), [root]).status() == 200
+    for id in ["x".repeat(201), "%EF%BF%BD"] {
+      expect (id, send(admin(), id, [root]).status()) == (id, 400)
+      expect send(anonymous(), id, [root]).status() == 401
+      expect send(add_account(:engineer), id, [root]).status() == 403
+    }
   })
 }
 

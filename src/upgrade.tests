@@ -8,12 +8,12 @@ import server/scenarios { becomes_true, start, wait }
 import server/test_db
 import ./database { Migrations }
 import ./arrival
-import ./call { Call, timed }
+import ./call { Call, labeled, timed }
 import ./main { admin, hold_lock, test_keys, with_server }
 import ./model
 import ./renames
 import ./requests { send }
-import ./rankings { percents }
+import ./rankings { bad_byte, percents }
 
 with scenarios
 with Keys, keys.KeyChecks = test_keys()
@@ -54,6 +54,35 @@ test "a team that was stored before renames existed can be renamed" {
   upgrade(late_and_absurd, () => {
     expect renames.rename("cdn", "drm").status() == 200
     expect percents(admin().get("/teams")) == "drm=95.00 player=5.00"
+  })
+}
+
+// As a build that accepted the name saved it.
+const unreadable_team: Sql = """
+  with requests as (insert into request values ('r1', 'complete', 'epoch', 100000)),
+  calls as (insert into call values
+    ('r1', 'root', null, 'player', 'play', 0, 100000, false),
+    ('r1', 'a', 'root', 'drm', 'license', 0, 50000, false),
+    ('r1', 'b', 'root', chr(65533), 'keys', 50000, 90000, false))
+  insert into blame values
+    ('r1', 'player', 'play', 'epoch', 10000, false),
+    ('r1', 'drm', 'license', 'epoch', 50000, false),
+    ('r1', chr(65533), 'keys', 'epoch', 40000, false)
+  """
+
+test "a team that was stored as U+FFFD is still shown, and can be renamed" {
+  test_db.run(main.main, Migrations.steps, inserts: [unreadable_team], () => {
+    (shown, ranking) = (admin().get("/requests/r1"), admin().get("/teams"))
+    expect shown.text_at("chain.1.team") == bad_byte
+    expect shown.int_at("chain.1.end_us") - shown.int_at("chain.1.start_us") == 40_000
+    expect ranking.text_at("teams.1.name") == bad_byte
+      and ranking.int_at("teams.1.delay_us") == 40_000
+
+    expect renames.rename(bad_byte, "keys").status() == 200
+    expect admin().get("/teams/keys").int_at("share.delay_us") == 40_000
+    expect send(admin(), "r1", [labeled(timed("b", "root", 50_000, 90_000), "keys", "keys")])
+        .int_at("added")
+      == 0
   })
 }
 
