@@ -184,11 +184,16 @@ test "a team can't be given the name U+FFFD, since its page couldn't be asked fo
   })
 }
 
-// Every ASCII character by itself, and every short name of those that mean something in a path.
-fn odd_names() -> List<Text> {
-  pieces = ["", "a", ".", "..", "/", "\\", ";", "%2e"]
+// Unicode's line breaks, invisible marks, lookalikes of a dot or a slash, and last characters.
+const odd_characters = "\u{2028}\u{2029}\u{200b}\u{202e}\u{feff}\u{2024}\u{ff0e}\u{ff0f}\u{fffc}\u{fffe}\u{ffff}\u{10ffff}"
+
+// Those and every Latin-1 character by itself, and every short name of those that mean something in
+// a path.
+pub fn odd_names() -> List<Text> {
+  pieces: List<Text> = ["", "a", ".", "..", "/", "\\", ";", "%2e", bad_byte]
   joined = pieces.flat_map(a => pieces.flat_map(b => pieces.map(c => "{a}{b}{c}")))
-  Set.of(joined + List.filled_by(128, code => "{Char(u8(code))}")).keys()
+  characters = List.filled_by(256, code => Char(u8(code))) + odd_characters.char_list()
+  Set.of(joined + characters.map(each => "{each}")).keys()
 }
 
 test "a team's name is accepted exactly when its pages can be asked for" {
@@ -201,9 +206,14 @@ test "a team's name is accepted exactly when its pages can be asked for" {
       page = admin().get("/teams/{team.percent_encode()}")
       shifts = admin().get("/releases/1/teams/{team.percent_encode()}")
 
-      expect (name, upload.status(), shifts.status()) == (name, page.status(), page.status())
+      // The router's own refusal of U+FFFD is a 404.
+      expect (name, shifts.status()) == (name, page.status())
+      expect (name, upload.status()) == (name, if name == bad_byte { 400 } else { page.status() })
+      expect name != bad_byte or page.status() == 404
       if upload.status() == 200 {
         expect page.int_at("share.delay_us") == 9 and shifts.int_at("share.after.delay_us") == 9
+      } else {
+        expect (name, renames.rename("a", name).status()) == (name, 400)
       }
     }
   })

@@ -5,6 +5,7 @@ import server/test_db
 import ./call { timed }
 import ./main { add_account, admin, hold_lock, test_keys, with_server }
 import ./percentile { span }
+import ./rankings { bad_byte, odd_names }
 
 with scenarios
 with Keys, keys.KeyChecks = test_keys()
@@ -98,6 +99,29 @@ test "an upload to an id that a request can't have gets 400, and not 404" {
       expect (id, send(admin(), id, [root]).status()) == (id, 400)
       expect send(anonymous(), id, [root]).status() == 401
       expect send(add_account(:engineer), id, [root]).status() == 403
+    }
+  })
+}
+
+// As NOTES.md has it.
+fn is_request_id(id: Str) -> Bool {
+  parts = id.replace("\\", ";").split(';').list()
+  1 <= id.size <= 200
+    and id != bad_byte
+    and not id.bytes.any(byte => byte == '/' or byte < ' ' or byte == 0x7f)
+    and not parts.has(".")
+    and not parts.has("..")
+}
+
+test "an upload gets 400 for just the ids that are ruled out, and any other can be read back" {
+  set_time_limit(5m)
+  with_server(() => {
+    for id in odd_names() + ["é".repeat(100), "é".repeat(100) + "x", "x".repeat(4000)] {
+      upload = send(admin(), id.percent_encode(), [timed("play", none, 0, 9)])
+      expect (id, upload.status()) == (id, if is_request_id(id) { 200 } else { 400 })
+      if is_request_id(id) {
+        expect admin().get("/requests/{id.percent_encode()}").text_at("id") == id
+      }
     }
   })
 }
