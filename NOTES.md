@@ -36,8 +36,10 @@ There are none.
 - A request stays ranked after one of its uploads is refused, so a refused call's time goes to its parent.
 - Each upload analyzes its whole request at once, so rankings don't lag behind uploads. That takes about 0.2 s at 9,000 calls with different operations.
 - Uploads to one request take turns, without holding up any others. One whose turn doesn't come within 30 s gets 503, and can be sent again.
-- A request has at most 10,000 calls, and an upload at most 16 MiB. The ids and names of requests, calls, teams, operations and releases have 1 to 200 bytes, and are compared exactly. A request's id has no slash.
-- A team's name goes in a path, so an upload gets 400 if one has a control character, or is `.` or `..`, alone or between slashes, backslashes or semicolons. No name may have a NUL.
+- A request has at most 10,000 calls, and an upload at most 16 MiB. The ids and names of requests, calls, teams, operations and releases have 1 to 200 bytes, and are compared exactly.
+- A team's name goes in a path, so an upload gets 400 if one has an ASCII control character, if its whole name is U+FFFD, or if it's `.` or `..`, alone or as a part that slashes, backslashes or semicolons set off. No name may have a NUL.
+- A team that's already stored as U+FFFD has no pages, but is in chains, rankings and lists of delays, and can be renamed. Its calls can be sent again only under the new name.
+- An upload gets 400 for exactly these request ids: an empty one, one of over 200 bytes, one that isn't UTF-8, one with a slash or an ASCII control character such as a tab, U+FFFD alone, and one that's `.` or `..`, alone or as a part that backslashes or semicolons set off, as in `a;.`. Any other semicolon has to be sent as `%3B`. A path of over 4,096 bytes, as it's sent, gets 414 instead.
 - A request starts when its root does. While it's incomplete or invalid, it's listed and counted as excluded at its earliest call's start, so a late call can move it to another window.
 - Times are cut to whole microseconds. A window includes its `from` and not its `to`. A request that starts at the moment of a release is after it, and a release's windows take no account of other releases.
 - A complete request that took no time counts toward percentiles and cutoffs, and is in no list of delays.

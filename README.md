@@ -67,7 +67,7 @@ Chains, reports and lists of delays then show that team as licensing, for reques
 **A merge can't be undone.** If a team is already called `to`, the two become one for good, so check the name first. Their delays are added together, as are those of their operations that share a name. A team can be renamed again, also back to a name that it had before, but that doesn't split it.
 
 A rename is refused, in this order, with:
-- 400, if either name is missing or isn't one that an upload would accept for a team, or if the two are the same.
+- 400, if either name is missing or isn't one that an upload would accept for a team, or if the two are the same. But `from` may be U+FFFD, which earlier builds accepted.
 - 404, if no stored call belongs to a team that's now called `from`.
 - 409 and the code `name_given_up`, if a different team has given up `to`. Old links would otherwise lead to the wrong team.
 
@@ -157,7 +157,7 @@ Of tokens and busy servers:
 - That outdated blame is found and replaced, and that reports are refused until then.
 - That a replaced token is refused, even for a call that was already under way. So is one that's being replaced, on every route, and neither those calls nor the replacement hold up other accounts.
 - That the queues are short enough to leave connections for other calls.
-- That a team's name is accepted exactly when its pages can be asked for.
+- That a team's name is accepted exactly when its pages can be asked for, and that an upload gets 400 for just the request ids that NOTES.md lists.
 - That a read refuses the query names that it doesn't take, and reads the rest. One test finds every GET route, including any that's added later, and tries each name on it.
 - That an upload or a rename is saved whole or not at all, whatever crashes.
 - Roles. One test finds every route, including any that's added later, and tries it as each role.

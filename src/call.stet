@@ -7,9 +7,13 @@ pub type Micros = Int where 0 <= it < 1 << 53
 
 pub type Name = Text where 1 <= it.size <= 200
 
+// The router takes this name to stand for a segment that it couldn't decode.
+pub const undecodable: Str = "\u{fffd}"
+
 // The router refuses other names in a path, however they're escaped.
 pub fn fits_in_path(name: Str) -> Bool {
-  name.bytes.all(byte => byte >= ' ' and byte != 0x7f)
+  name != undecodable
+    and name.bytes.all(byte => byte >= ' ' and byte != 0x7f)
     and name.split_in(separators).all(part => part != "." and part != "..")
 }
 

@@ -10,7 +10,7 @@ import server/slots
 import server/verbs { Verbs }
 import ./access { Admin, FormerNames }
 import ./analysis { Analysis, Wait }
-import ./call { CurrentNames, Name, fits_in_path }
+import ./call { CurrentNames, Name, fits_in_path, undecodable }
 
 pub fn add_routes(edit router: http.Router<access.Bearer>) {
   // With a time limit of its own, a rename that's waiting doesn't use up the other routes' slots.
@@ -19,10 +19,15 @@ pub fn add_routes(edit router: http.Router<access.Bearer>) {
 
 // ## Renaming
 
-type TeamName = Name
-  where fits_in_path(it), "can't have a control character, or . or .. as a segment"
+type NewName = Name
+  where fits_in_path(it), "can't be U+FFFD, or have a control character, or . or .. as a segment"
 
-data Rename is Json { from: TeamName, to: TeamName } where from != to, "needs two different names"
+// Earlier builds stored teams as U+FFFD, and a rename is how they get their pages.
+type OldName = Name
+  where fits_in_path(it) or it == undecodable,
+    "can't have a control character, or . or .. as a segment"
+
+data Rename is Json { from: OldName, to: NewName } where from != to, "needs two different names"
 
 // Looking for a team may read every call, so renames queue before they take a connection.
 fn rename_team(admin: Admin, rename: Rename) -> Rename {

@@ -32,7 +32,8 @@ pub fn add_routes(edit router: http.Router<access.Bearer>) {
 // A team's pages have its name in their paths. This isn't part of Call, so that any call that's
 // already stored can be read.
 type NewCall = Call
-  where fits_in_path(it.team), "has a team with a control character, or with . or .. as a segment"
+  where fits_in_path(it.team),
+    "has a team that's U+FFFD, or has a control character, or . or .. as a segment"
 
 type Batch = List<NewCall> where 1 <= it.size <= max_calls
 
@@ -42,9 +43,14 @@ data CallRow is Row { request_id: Text, call: Call }
 
 // Uploads to one request queue here first. If they all waited for its lock in the database, they
 // would take every connection, and hold up the uploads to other requests.
-fn upload(collector: Collector, id: Name, body: Upload) -> Receipt {
-  slots.run_when_free("request {id}", () => 1, forever, () => {
-    db.transaction(tx => add_calls(edit tx, collector, id, body.calls))
+fn upload(collector: Collector, id: http.Later<Name>, body: Upload) -> Receipt {
+  // The router's 404 would look as if the route were missing.
+  request_id = id.read() catch _ {
+    fail error.with_field(error.bad_request("it must be 1 to 200 bytes, and can't be U+FFFD"), "id")
+  }
+
+  slots.run_when_free("request {request_id}", () => 1, forever, () => {
+    db.transaction(tx => add_calls(edit tx, collector, request_id, body.calls))
   }) else fail error.unavailable("Other uploads to this request took too long.")
 }
 

@@ -77,6 +77,7 @@ test "a team that was stored as U+FFFD is still shown, and can be renamed" {
     expect shown.int_at("chain.1.end_us") - shown.int_at("chain.1.start_us") == 40_000
     expect ranking.text_at("teams.1.name") == bad_byte
       and ranking.int_at("teams.1.delay_us") == 40_000
+    expect admin().get("/delays?team=%EF%BF%BD").int_at("items.0.delay_us") == 40_000
 
     expect renames.rename(bad_byte, "keys").status() == 200
     expect admin().get("/teams/keys").int_at("share.delay_us") == 40_000
