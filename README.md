@@ -9,6 +9,8 @@ It walks back from the request's end, and looks for the child that was waited fo
 
 Recorded times are never changed, and the 10 ms isn't a setting. Larger clock errors still move blame to the parent, and an unmarked background call that ends in time, or within the allowance, can be blamed. NOTES.md has the finer points.
 
+**Mark short calls that nobody waits for as background.** A short, unmarked call that runs across the end of a long sibling can move all of that sibling's blame to their parent, even if every clock is right. Say that a 1,000 ms request has drm from 0 to 900 ms, and a log call from 885 to 905. The log call is chosen, and drm ended 15 ms after that began, so drm gets no blame and the parent gets 980 ms. If the collector sends the log call with `"background": true`, drm gets its 900 ms. A stored call can't be changed, so it has to be marked when it's first uploaded.
+
 ## Running it
 Build it with `stet build`, and give it a database on Postgres 14 or later. It creates its own tables, and listens on HOST and PORT, or else 127.0.0.1:8080.
 
@@ -72,6 +74,16 @@ A rename is refused, in this order, with:
 - 409 and the code `name_given_up`, if a different team has given up `to`. Old links would otherwise lead to the wrong team.
 
 No timings are rewritten, so a rename takes under a second with a million small requests stored. A build from before renames existed still shows the names that were uploaded.
+
+## If ADMIN_TOKEN leaks
+Changing ADMIN_TOKEN doesn't end the tokens that its holder issued, whether to account 1, to other accounts or to admins that they added. To end them all:
+1. Stop every copy of the server, so that nobody can issue another meanwhile.
+2. End every issued token, and list the accounts, which no route does:
+
+       psql "$DATABASE_URL" -c 'update account set token_hash = null' -c 'select id, name, role from account order by id'
+
+3. Start the servers with a new ADMIN_TOKEN.
+4. Issue a new token, with `POST /accounts/:id/token`, to each account that you know to be yours. Collectors and engineers get 401 until they have theirs, and an account with no token can do nothing.
 
 ## Upgrading
 Requests that were stored before the 10 ms allowance and the 10-minute limit get both rules, with nothing sent again. The server analyzes them again, newest first. It spends up to 10 s on a first batch before it listens, and does the rest in the background, at about 700 small requests a second on four cores. A restart keeps what's been done. Meanwhile:

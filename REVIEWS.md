@@ -1,4 +1,5 @@
 # Reviews
+The three bugs below have since been mended, and so have the lost batch and the ignored option. The owner settled the other questions as built.
 
 ## 2027-01-09, at cd35514
 Three bugs, none of which loses data or gives a wrong total. Each was seen in the built program, on Postgres 15.

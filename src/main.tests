@@ -60,6 +60,19 @@ test "only admins hand out tokens, and a new token ends the last one" {
   })
 }
 
+test "README.md's statement ends every issued token, and new ones can then be issued" {
+  with_server(() => {
+    first = with_token("first", admin().post("/accounts/1/token", "").text_at("token"))
+    intruders = [first, add_account(:admin), add_account(:engineer)]
+    for client in intruders { expect client.get("/teams").status() == 200 }
+
+    requests.tamper("update account set token_hash = null")
+    fresh = with_token("fresh", admin().post("/accounts/3/token", "").text_at("token"))
+    expect fresh.get("/teams").status() == 200
+    for client in intruders { expect client.get("/teams").status() == 401 }
+  })
+}
+
 test "an admin whose token has ended can't issue a new one from a call that they held open" {
   with_server(() => {
     leaver = add_account(:admin)

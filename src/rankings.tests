@@ -2,7 +2,7 @@ import keys
 import tasks
 import server/scenarios { Reply }
 import server/test_db
-import ./call { Name, in_background, labeled, timed }
+import ./call { Call, Name, in_background, labeled, timed }
 import ./main { admin, test_keys, with_server }
 import ./renames
 import ./requests { keys_call, send, with_one_request }
@@ -31,6 +31,20 @@ test "teams are ranked by their share of the wait, and background calls have non
       and reply.int_at("teams.0.mean_us") == 150
     expect admin().get("/teams/ads_team").json_at("share")
       == `{"delay_us":0,"mean_us":0,"percent":0.00}`
+  })
+}
+
+test "a short call across the end of a long one moves its blame to the parent, unless it's marked" {
+  is_marked = each(false, true)
+  with_server(() => {
+    log = Call { ..timed("log", "play", 885_000, 905_000), background: is_marked }
+    _ = send(admin(), "r", [
+      timed("play", none, 0, 1_000_000),
+      timed("drm", "play", 0, 900_000),
+      log,
+    ])
+    expect percents(admin().get("/teams"))
+      == if is_marked { "drm_team=90.00 play_team=10.00" } else { "play_team=98.00 log_team=2.00" }
   })
 }
 
