@@ -154,6 +154,11 @@ def try_most_teams():
     check_chain("teams", MAX_CALLS)
     assert ask("/requests/teams")["chain"][0]["team"] == calls[1]["team"]
 
+    calls[0]["team"] = calls[1]["team"]
+    assert ask("/requests/teams/calls", {"calls": calls})["added"] == 0
+    calls[0]["team"] = calls[2]["team"]
+    assert ask("/requests/teams/calls", {"calls": calls}, 409)["code"] == "call_differs"
+
 
 def try_racing_renames():
     """Two servers rename two teams to each other. Both succeed, in either order, and one is left."""
