@@ -3,7 +3,7 @@ import keys
 import tasks
 import server/scenarios { Reply, TestClient, wait }
 import ./call { timed }
-import ./main { add_account, admin, hold_lock, sample_calls, test_keys, with_token }
+import ./main { add_account, admin, hold_lock, sample_calls, test_keys, with_server, with_token }
 import ./requests { send, with_one_request }
 
 with scenarios
@@ -143,5 +143,15 @@ test "a replacement whose turn doesn't come gets 503, and the last token stays" 
     )
 
     expect engineer.get("/requests/r1").status() == 200
+  })
+}
+
+test "an admin can replace the token that they call with" {
+  with_server(() => {
+    leaver = add_account(:admin)
+    issued = leaver.post("/accounts/2/token", "")
+    expect issued.status() == 201
+    expect leaver.get("/releases").status() == 401
+    expect with_token("successor", issued.text_at("token")).get("/releases").status() == 200
   })
 }

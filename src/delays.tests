@@ -62,6 +62,19 @@ test "a later page keeps the first one's cutoff" {
   })
 }
 
+test "a later page keeps that cutoff whichever option comes with it" {
+  with_server(() => {
+    for n in 1..=4 { send_lone_root("r{n}", 10 * n) }
+    first = admin().get("/delays?team=player&slowest=50&limit=1")
+    expect listed(first) == ["r4=40000"]
+
+    for option in ["&min_duration_us=0", "&slowest=1", ""] {
+      second = admin().get("/delays?team=player&after={first.text_at("next")}{option}")
+      expect listed(second) == ["r3=30000"] and next_of(second) is none
+    }
+  })
+}
+
 // Slower uploads would raise the cutoff, and faster ones lower it.
 test "pages that are read during uploads never repeat or skip a request, even among ties" {
   upload_ms = each(1, 20, 50)

@@ -2,6 +2,7 @@ import json
 import keys
 import server/scenarios { Reply }
 import ./call { Call, Micros, Name, in_background, labeled, timed }
+import ./delays { listed }
 import ./main { admin, has_field, test_keys, with_server }
 import ./rankings { percents }
 import ./requests { send }
@@ -187,5 +188,21 @@ test "every report refuses a bad option, or both at once" {
         expect admin().get("{path}?{option}").status() == 200
       }
     }
+  })
+}
+
+test "a request that took no time counts, and a cutoff of 0 isn't the same as none" {
+  with_server(() => {
+    _ = send(admin(), "r0", [span("player", "play", none, 0, 0)])
+    expect admin().get("/teams").body
+      == `{"requests":1,"excluded_requests":0,"wait_us":0,"p50_us":0,"p90_us":0,"p99_us":0,"teams":[]}`
+
+    _ = send(admin(), "r1", [span("player", "play", none, 0, 100)])
+    all = admin().get("/teams?slowest=100")
+    expect cut(all) == "2 of at least 0, and 0 faster"
+    expect percentiles(all) == [0, 100_000, 100_000]
+    expect all.text_at("teams.0.name") == "player" and all.int_at("teams.0.mean_us") == 50_000
+    expect not has_field(admin().get("/teams"), "cutoff_us")
+    expect listed(admin().get("/delays?team=player")) == ["r1=100000"]
   })
 }

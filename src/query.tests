@@ -1,8 +1,10 @@
+import json
 import keys
 import server/scenarios { anonymous, fill_in_path, served_routes }
 import ./call { timed }
 import ./delays { listed }
-import ./main { add_account, admin, test_keys }
+import ./main { add_account, admin, test_keys, with_server }
+import ./percentile { span }
 import ./requests { send, with_one_request }
 
 with scenarios
@@ -105,5 +107,18 @@ test "every read either reads a query name or refuses it" {
 
       expect (path, admin().get("{path}?=1").status()) == (path, 400)
     }
+  })
+}
+
+test "routes that write ignore their query, and a read names the first one that it doesn't take" {
+  with_server(() => {
+    upload = json.object().put("calls", [span("drm", "license", none, 0, 100)]).finish()
+    expect admin().post("/requests/r1/calls?x=1", upload).status() == 200
+    for status in [200, 404] {
+      expect admin().post("/renames?x=1", `{"from":"drm","to":"licensing"}`).status() == status
+    }
+
+    reply = admin().get("/teams?b=1&slowest=0&a=1")
+    expect reply.status() == 400 and reply.text_at("field") == "b"
   })
 }

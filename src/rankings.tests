@@ -4,6 +4,7 @@ import server/scenarios { Reply }
 import server/test_db
 import ./call { Call, Name, in_background, labeled, timed }
 import ./main { admin, test_keys, with_server }
+import ./percentile { span }
 import ./renames
 import ./requests { keys_call, send, with_one_request }
 
@@ -230,5 +231,19 @@ test "a team's name is accepted exactly when its pages can be asked for" {
         expect (name, renames.rename("a", name).status()) == (name, 400)
       }
     }
+  })
+}
+
+test "teams that tie are in order of name, and each percentage is rounded by itself" {
+  with_server(() => {
+    _ = send(admin(), "r", [
+      span("player", "play", none, 0, 90),
+      span("drm", "license", "play0", 0, 30),
+      span("cdn", "manifest", "play0", 30, 60),
+    ])
+
+    reply = admin().get("/teams")
+    expect percents(reply) == "cdn=33.33 drm=33.33 player=33.33"
+    for i in 0..3 { expect reply.int_at("teams.{i}.delay_us") == 30_000 }
   })
 }

@@ -3,6 +3,7 @@ import tasks
 import server/scenarios { wait }
 import ./call { Micros, Name, labeled, timed }
 import ./main { add_account, admin, hold_lock, test_keys, with_server }
+import ./percentile { span }
 import ./requests { send }
 
 with scenarios
@@ -15,6 +16,15 @@ test "an engineer records a release once" {
     expect add_account(:collector).post("/releases", body).status() == 403
     expect engineer.post("/releases", body).text_at("released_at") == "2027-03-01T12:00:00.000Z"
     expect engineer.post("/releases", body).text_at("code") == "name_taken"
+  })
+}
+
+test "a release's name has up to 200 bytes" {
+  with_server(() => {
+    for (name, status) in [("é".repeat(100), 201), ("€".repeat(67), 400)] {
+      body = json.object().put("name", name).put("released_at", "2027-03-01T00:00:00Z").finish()
+      expect admin().post("/releases", body).status() == status
+    }
   })
 }
 
@@ -72,6 +82,25 @@ test "a release shows how each team's delay changed, whatever the traffic" {
       expect own.json_at("share.change") == change and own.json_at("operations.0.change") == change
       expect own.int_at("operations.size") == 1 and own.text_at("operations.0.name") == "start"
     }
+  })
+}
+
+test "a release's sides reach past other releases, and each has its own cutoff" {
+  with_server(() => {
+    for (start_ms, root_ms, drm_ms) in [(1000, 100, 50), (3000, 200, 150), (5000, 400, 100)] {
+      root = span("player", "play", none, start_ms, start_ms + root_ms)
+      license = span("drm", "license", root.id, start_ms, start_ms + drm_ms)
+      expect send(admin(), "r{start_ms}", [root, license]).status() == 200
+    }
+
+    (first, second) = (record("v1", "2027-01-15T08:00:02Z"), record("v2", "2027-01-15T08:00:04Z"))
+    all = admin().get("/releases/{first}/teams/drm")
+    expect all.int_at("after.requests") == 2 and all.int_at("share.after.delay_us") == 250_000
+    expect all.json_at("share.change") == `{"mean_us":75000,"percentage_points":-8.33}`
+
+    slow = admin().get("/releases/{second}/teams/drm?slowest=50")
+    expect slow.int_at("before.cutoff_us") == 200_000 and slow.int_at("after.cutoff_us") == 400_000
+    expect slow.json_at("share.change") == `{"mean_us":-50000,"percentage_points":-50.00}`
   })
 }
 
