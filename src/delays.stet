@@ -9,8 +9,10 @@ import server/verbs { Verbs }
 import ./access { Engineer }
 import ./call { Micros }
 import ./query { Only }
-import ./rankings { Slow, Window }
+import ./rankings { Slow }
+import ./reanalysis
 import ./renames
+import ./window
 
 pub fn add_routes(edit router: http.Router<access.Bearer>) {
   router.with(rankings.report_options, group => group.read("GET /delays", list_delays))
@@ -24,9 +26,9 @@ data Delayed is Json, Row { id: Text, started_at: Moment, duration_us: Micros, d
 
 fn list_delays(
   engineer: Engineer,
-  _: Only<Suspect, Window, Slow, owned.Wanted<100>>,
+  _: Only<Suspect, window.Window, Slow, owned.Wanted<100>>,
   suspect: Suspect,
-  window: Window,
+  window: window.Window,
   slow: Slow,
   paging: owned.Wanted<100>,
 ) -> Page<Delayed> {
@@ -35,7 +37,8 @@ fn list_delays(
   wanted.after = bookmark?.position
 
   rankings.report(engineer, tx => {
-    rankings.check_window(edit tx, engineer, window)
+    window.require_in_order()
+    reanalysis.require_current(edit tx, engineer, window)
     cutoff_us = match bookmark {
       some(kept) => kept.cutoff_us
       none => rankings.find_cutoff(edit tx, engineer, window, slow) else 0  // Every request counts.
@@ -66,7 +69,7 @@ fn Bookmark.parse(text: Str) -> Bookmark {
 pub fn read_page(
   edit tx: Tx,
   engineer: Engineer,
-  window: Window,
+  window: window.Window,
   cutoff_us: Micros,
   suspect: Suspect,
   wanted: db.PageRequest,

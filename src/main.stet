@@ -71,15 +71,15 @@ claim never uses access.blame_to_reanalyze except [reanalysis.reanalyze, reanaly
 
 // No report adds up a window before it has looked for outdated blame, in the same snapshot.
 claim before rankings.team_delays(_, _, window, _) inside db.snapshot {
-  rankings.require_current(_, _, window) returned _
+  reanalysis.require_current(_, _, window) returned _
 }
 
 claim before rankings.operation_delays(_, _, window, _, _) inside db.snapshot {
-  rankings.require_current(_, _, window) returned _
+  reanalysis.require_current(_, _, window) returned _
 }
 
 claim before delays.read_page(_, _, window, _, _, _) inside db.snapshot {
-  rankings.require_current(_, _, window) returned _
+  reanalysis.require_current(_, _, window) returned _
 }
 
 // A report's delays and its totals have the same window, cutoff and snapshot, or else they wouldn't

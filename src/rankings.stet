@@ -11,10 +11,13 @@ import server/slots
 import server/verbs { Verbs }
 import ./access { Engineer }
 import ./call { Micros }
-import ./percentile { Percentiles, WholePercent, cutoff_place, portion }
+import ./durations
+import ./percentile { WholePercent }
 import ./query { Only }
+import ./reanalysis
 import ./renames
 import ./share { Delay, Share, Total, Totals }
+import ./window
 
 pub fn add_routes(edit router: http.Router<access.Bearer>) {
   router.with(report_options, group => {
@@ -41,16 +44,6 @@ pub fn report<R>(engineer: Engineer, make: marks.Snapshot<Tx, R, error.Error>) -
   }) else fail error.unavailable("Other reports took too long.")
 }
 
-// A request is in the window if it started at `from` or later, and before `to`.
-pub data Window { from: Moment? = none, to: Moment? = none }
-pub Window is http.Query
-
-pub fn Window.narrow<T: sql.Named>(self, take rows: sql.Rows<T>) -> sql.Rows<T> {
-  if @from is some(from) { rows = rows.where("started_at >= {from}") }
-  if @to is some(to) { rows = rows.where("started_at < {to}") }
-  rows
-}
-
 // The two ways to ask for slow starts alone. `slowest` is doubly optional so that an empty value
 // can be refused, and isn't taken to mean all of the requests.
 pub data Slow { slowest: WholePercent?? = none, min_duration_us: Micros? = none }
@@ -60,18 +53,15 @@ pub data Slow { slowest: WholePercent?? = none, min_duration_us: Micros? = none 
 pub Slow is http.Query
 
 // Returns none if there's no option, or if there's no request to take a percentage of.
-pub fn find_cutoff(edit tx: Tx, engineer: Engineer, window: Window, slow: Slow) -> Micros? {
+pub fn find_cutoff(edit tx: Tx, engineer: Engineer, window: window.Window, slow: Slow) -> Micros? {
   some(some(percent)) = slow.slowest else return slow.min_duration_us
-  count = row.required(tx.one<Total>("select count(*) from {counted(engineer, window, none)}"))
-  if count == 0 { return none }
-
-  durations_at(edit tx, engineer, window, [cutoff_place(percent, count)])[0]
+  durations.read_cutoff(edit tx, counted(engineer, window, none), percent)
 }
 
 // The requests that a report counts.
 pub fn counted(
   engineer: Engineer,
-  window: Window,
+  window: window.Window,
   cutoff_us: Micros?,
 ) -> sql.Rows<access.Requests> {
   var rows = window.narrow(access.requests(engineer)).where("status = 'complete'")
@@ -80,7 +70,11 @@ pub fn counted(
 }
 
 // All of those requests' blame. Only a cutoff needs the join, since no other request has any.
-fn counted_blame(engineer: Engineer, window: Window, cutoff_us: Micros?) -> sql.Rows<access.Blame> {
+fn counted_blame(
+  engineer: Engineer,
+  window: window.Window,
+  cutoff_us: Micros?,
+) -> sql.Rows<access.Blame> {
   rows = window.narrow(access.blame(engineer))
   if cutoff_us is none { return rows }
 
@@ -90,11 +84,12 @@ fn counted_blame(engineer: Engineer, window: Window, cutoff_us: Micros?) -> sql.
 // The sum is text, since it may not fit in an Int.
 data TotalsRow is Row { complete: Total, requests: Total, excluded_requests: Total, wait_us: Text }
 
-pub fn read_totals(edit tx: Tx, engineer: Engineer, window: Window, slow: Slow) -> Totals {
+pub fn read_totals(edit tx: Tx, engineer: Engineer, window: window.Window, slow: Slow) -> Totals {
   // So no rename can change a count, a wait, a percentile or a cutoff.
   claim never uses access.former_names
 
-  check_window(edit tx, engineer, window)
+  window.require_in_order()
+  reanalysis.require_current(edit tx, engineer, window)
 
   // Only a complete request has a duration.
   cutoff_us = find_cutoff(edit tx, engineer, window, slow)
@@ -117,57 +112,11 @@ pub fn read_totals(edit tx: Tx, engineer: Engineer, window: Window, slow: Slow) 
     requests: found.requests,
     excluded_requests: found.excluded_requests,
     wait_us,
-    percentiles: Flat(read_percentiles(edit tx, engineer, window, found.complete)),
+    percentiles: Flat(
+      durations.read_percentiles(edit tx, counted(engineer, window, none), found.complete)
+    ),
     cutoff_us,
     faster_requests: if slow == Slow {} { none } else { found.complete - found.requests },
-  }
-}
-
-fn read_percentiles(edit tx: Tx, engineer: Engineer, window: Window, count: Total) -> Percentiles {
-  if count == 0 { return Percentiles {} }
-
-  places = [portion(50, count), portion(90, count), portion(99, count)]
-  found = durations_at(edit tx, engineer, window, places)
-  Percentiles { p50_us: found[0], p90_us: found[1], p99_us: found[2] }
-}
-
-data Placed is Row { place: Int, duration_us: Micros? }
-
-// Returns a duration for each place, among the window's complete requests. They share one sort.
-fn durations_at(edit tx: Tx, engineer: Engineer, window: Window, places: [Int]) -> List<Micros> {
-  found = tx.all<Placed>("""
-    select place, duration_us from (
-      select row_number() over (order by duration_us) as place, duration_us
-      from {counted(engineer, window, none)}
-    ) sorted where place = any({places})
-    """)
-
-  places.map(place => {
-    found.first_where(each => each.place == place)?.duration_us
-      else panic("the complete requests were counted in this snapshot")
-  })
-}
-
-pub fn check_window(edit tx: Tx, engineer: Engineer, window: Window) {
-  if window.from is some(from) and window.to is some(to) and to < from {
-    fail error.bad_request("The window ends before it starts.")
-  }
-
-  require_current(edit tx, engineer, window)
-}
-
-// Outdated blame would disagree with the chains that are shown. Later requests count too, since one
-// that turns out to be too long moves back to its earliest call's start.
-fn require_current(edit tx: Tx, engineer: Engineer, window: Window) {
-  onward = Window { from: window.from }.narrow(access.blame(engineer))
-  outdated = tx.one<Text>(
-    "select request_id from {onward} where is_outdated order by started_at desc limit 1"
-  )
-  if outdated is not none {
-    fail error.with_client_message(
-      error.unavailable(code: "reanalyzing"),
-      "Stored requests are being analyzed again after an upgrade. Ask later, or for a later window.",
-    )
   }
 }
 
@@ -191,7 +140,7 @@ fn unless_too_many(take delays: List<Delay>) -> List<Delay> {
 pub fn team_delays(
   edit tx: Tx,
   engineer: Engineer,
-  window: Window,
+  window: window.Window,
   cutoff_us: Micros?,
 ) -> List<Delay> {
   unless_too_many(tx.all<Delay>("""
@@ -208,7 +157,7 @@ pub fn team_delays(
 pub fn operation_delays(
   edit tx: Tx,
   engineer: Engineer,
-  window: Window,
+  window: window.Window,
   cutoff_us: Micros?,
   team: Str,
 ) -> List<Delay> {
@@ -231,7 +180,12 @@ fn ranked(totals: Totals, delays: [Delay]) -> List<Ranked> {
 
 data Ranking is Json { totals: Flat<Totals>, teams: List<Ranked> }
 
-fn rank_teams(engineer: Engineer, _: Only<Window, Slow>, window: Window, slow: Slow) -> Ranking {
+fn rank_teams(
+  engineer: Engineer,
+  _: Only<window.Window, Slow>,
+  window: window.Window,
+  slow: Slow,
+) -> Ranking {
   report(engineer, tx => {
     totals = read_totals(edit tx, engineer, window, slow)
     delays = team_delays(edit tx, engineer, window, totals.cutoff_us)
@@ -243,9 +197,9 @@ data TeamReport is Json { totals: Flat<Totals>, share: Share?, operations: List<
 
 fn show_team(
   engineer: Engineer,
-  _: Only<Window, Slow>,
+  _: Only<window.Window, Slow>,
   team: http.WithSlashes,
-  window: Window,
+  window: window.Window,
   slow: Slow,
 ) -> TeamReport {
   report(engineer, tx => {

@@ -1,11 +1,29 @@
-// Analyzes again the requests whose blame was saved under earlier rules.
+// Analyzes again the requests whose blame was saved under earlier rules, and refuses the
+// reports that they could change until then.
+import error
 import tasks
 import server/db { Tx }
 import server/row
-import ./access
+import ./access { Engineer }
 import ./analysis
 import ./call { Call }
 import ./requests
+import ./window { Window }
+
+// Outdated blame would disagree with the chains that are shown. Later requests count too, since one
+// that turns out to be too long moves back to its earliest call's start.
+pub fn require_current(edit tx: Tx, engineer: Engineer, window: window.Window) {
+  onward = window.Window { from: window.from }.narrow(access.blame(engineer))
+  outdated = tx.one<Text>(
+    "select request_id from {onward} where is_outdated order by started_at desc limit 1"
+  )
+  if outdated is not none {
+    fail error.with_client_message(
+      error.unavailable(code: "reanalyzing"),
+      "Stored requests are being analyzed again after an upgrade. Ask later, or for a later window.",
+    )
+  }
+}
 
 // With six reports running too, this leaves some of the default pool for uploads.
 const max_at_once = 4

@@ -11,7 +11,8 @@ import server/verbs { Verbs }
 import ./access { Engineer, Releases }
 import ./comparison { NamedShift, PercentileChange, Shift, Sides }
 import ./query { Only }
-import ./rankings { Slow, Window }
+import ./rankings { Slow }
+import ./window
 
 pub fn add_routes(edit router: http.Router<access.Bearer>) {
   router.change("POST /releases", add_release)
@@ -57,7 +58,7 @@ type Hours = Int where 1 <= it <= 366 * 24
 data Reach is http.Query { hours: Hours = 24 }
 
 // A release, with the windows that meet at it.
-data Surroundings { release: Release, before: Window, after: Window, sides: Sides }
+data Surroundings { release: Release, before: window.Window, after: window.Window, sides: Sides }
 
 fn look_around(
   edit tx: Tx,
@@ -68,8 +69,8 @@ fn look_around(
 ) -> Surroundings {
   release = error.found(tx.find<Release>(access.releases(engineer), id))
   (at, length) = (release.released_at, 1h * reach.hours)
-  before = Window { from: at - length, to: at }
-  after = Window { from: at, to: at + length }
+  before = window.Window { from: at - length, to: at }
+  after = window.Window { from: at, to: at + length }
   sides = Sides {
     before: rankings.read_totals(edit tx, engineer, before, slow),
     after: rankings.read_totals(edit tx, engineer, after, slow),
