@@ -9,10 +9,10 @@ import server/verbs { Verbs }
 import ./access { Engineer }
 import ./call { Micros }
 import ./query { Only }
-import ./rankings { Slow }
-import ./reanalysis
+import ./rankings
 import ./renames
-import ./window
+import ./selection { Selection, Slow }
+import ./window { Window }
 
 pub fn add_routes(edit router: http.Router<access.Bearer>) {
   router.with(rankings.report_options, group => group.read("GET /delays", list_delays))
@@ -26,9 +26,9 @@ data Delayed is Json, Row { id: Text, started_at: Moment, duration_us: Micros, d
 
 fn list_delays(
   engineer: Engineer,
-  _: Only<Suspect, window.Window, Slow, owned.Wanted<100>>,
+  _: Only<Suspect, Window, Slow, owned.Wanted<100>>,
   suspect: Suspect,
-  window: window.Window,
+  window: Window,
   slow: Slow,
   paging: owned.Wanted<100>,
 ) -> Page<Delayed> {
@@ -36,31 +36,37 @@ fn list_delays(
   bookmark = wanted.after.map(after => Bookmark.parse(after))
   wanted.after = bookmark?.position
 
-  rankings.report(engineer, tx => {
-    window.require_in_order()
-    reanalysis.require_current(edit tx, engineer, window)
-    cutoff_us = match bookmark {
-      some(kept) => kept.cutoff_us
-      none => rankings.find_cutoff(edit tx, engineer, window, slow) else 0  // Every request counts.
-    }
+  // Uploads move the cutoff that `slowest` finds, so a later page asks for the first page's.
+  option = if bookmark is some(kept) {
+    Slow { min_duration_us: kept.min_duration_us }
+  } else {
+    slow
+  }
 
-    var page = read_page(edit tx, engineer, window, cutoff_us, suspect, wanted)
-    page.next = page.next.map(position => Bookmark { cutoff_us, position }.text())
+  rankings.report(engineer, tx => {
+    counted = selection.select(edit tx, engineer, window, option)
+    var page = read_page(edit tx, engineer, counted, suspect, wanted)
+    page.next = page.next.map(position => Bookmark.after(counted, position).text())
     page
   })
 }
 
-// A page's `next`. It has the first page's cutoff, since uploads move the one that `slowest` finds.
-// `position` is the database library's own cursor.
-data Bookmark { cutoff_us: Micros, position: Text }
+// A page's `next`. It has the option that gives the next page the same cutoff, and the database
+// library's own cursor.
+data Bookmark { min_duration_us: Micros, position: Text }
 
-fn Bookmark.text(self) -> Text { "{@cutoff_us}.{@position}" }
+// A cursor always has a number, and `min_duration_us=0` leaves out no request.
+fn Bookmark.after(counted: Selection, position: Str) -> Bookmark {
+  Bookmark { min_duration_us: counted.cutoff_us else 0, position }
+}
+
+fn Bookmark.text(self) -> Text { "{@min_duration_us}.{@position}" }
 
 fn Bookmark.parse(text: Str) -> Bookmark {
   if text.cut('.') is (digits, some(position))
       and digits.to_int() is some(number)
-      and Micros.of(number) is some(cutoff_us) {
-    return Bookmark { cutoff_us, position }
+      and Micros.of(number) is some(min_duration_us) {
+    return Bookmark { min_duration_us, position }
   }
 
   fail error.bad_request("That cursor isn't from a page of delays.")
@@ -69,18 +75,17 @@ fn Bookmark.parse(text: Str) -> Bookmark {
 pub fn read_page(
   edit tx: Tx,
   engineer: Engineer,
-  window: window.Window,
-  cutoff_us: Micros,
+  counted: Selection,
   suspect: Suspect,
   wanted: db.PageRequest,
 ) -> Page<Delayed> {
-  in_window = window.narrow(access.blame(engineer))
+  in_window = counted.window.narrow(access.blame(engineer))
   var blame = renames.of_team(in_window, access.former_names(engineer), suspect.team)
   if suspect.operation is some(operation) { blame = blame.where("operation = {operation}") }
 
   rows: sql.Rows<Delayed> = """
     select request.id, request.started_at, duration_us, sum(delay_us)::bigint as delay_us
-    from {rankings.counted(engineer, window, cutoff_us)} join {blame} on request_id = request.id
+    from {counted.requests(engineer)} join {blame} on request_id = request.id
     where duration_us is not null
     group by request.id, request.started_at, duration_us
     """

@@ -20,6 +20,7 @@ import ./reanalysis
 import ./releases
 import ./renames
 import ./requests
+import ./selection
 
 // In one transaction, an upload locks its request, reads its calls, and saves the analysis of those
 // and the ones that it adds. Otherwise what's ranked could leave out another upload's calls.
@@ -70,29 +71,29 @@ claim never uses access.calls_to_reanalyze except [reanalysis.reanalyze]
 claim never uses access.blame_to_reanalyze except [reanalysis.reanalyze, reanalysis.newest_outdated]
 
 // No report adds up a window before it has looked for outdated blame, in the same snapshot.
-claim before rankings.team_delays(_, _, window, _) inside db.snapshot {
-  reanalysis.require_current(_, _, window) returned _
+claim before rankings.team_delays(_, _, counted) inside db.snapshot {
+  reanalysis.require_current(_, _, counted.window) returned _
 }
 
-claim before rankings.operation_delays(_, _, window, _, _) inside db.snapshot {
-  reanalysis.require_current(_, _, window) returned _
+claim before rankings.operation_delays(_, _, counted, _) inside db.snapshot {
+  reanalysis.require_current(_, _, counted.window) returned _
 }
 
-claim before delays.read_page(_, _, window, _, _, _) inside db.snapshot {
-  reanalysis.require_current(_, _, window) returned _
+claim before delays.read_page(_, _, counted, _, _) inside db.snapshot {
+  reanalysis.require_current(_, _, counted.window) returned _
 }
 
 // A report's delays and its totals have the same window, cutoff and snapshot, or else they wouldn't
 // add up.
-claim before rankings.team_delays(_, _, window, cutoff_us) inside db.snapshot {
-  any rankings.read_totals(_, _, totaled, _) returned totals {
-    totaled == window and totals.cutoff_us == cutoff_us
+claim before rankings.team_delays(_, _, counted) inside db.snapshot {
+  any rankings.read_totals(_, _, totaled) returned totals {
+    totaled == counted and totals.cutoff_us == counted.cutoff_us
   }
 }
 
-claim before rankings.operation_delays(_, _, window, cutoff_us, _) inside db.snapshot {
-  any rankings.read_totals(_, _, totaled, _) returned totals {
-    totaled == window and totals.cutoff_us == cutoff_us
+claim before rankings.operation_delays(_, _, counted, _) inside db.snapshot {
+  any rankings.read_totals(_, _, totaled) returned totals {
+    totaled == counted and totals.cutoff_us == counted.cutoff_us
   }
 }
 
@@ -119,7 +120,7 @@ claim before requests.lock_request inside slots.run_when_free { true }
 claim before renames.lock_names inside slots.run_when_free { true }
 claim before access.lock_token inside slots.run_when_free { true }
 claim before rankings.read_totals inside slots.run_when_free { true }
-claim before rankings.find_cutoff inside slots.run_when_free { true }
+claim before selection.select inside slots.run_when_free { true }
 claim before access.blame inside slots.run_when_free { true }
 
 fn add_routes(edit router: http.Router<access.Bearer>) {

@@ -10,14 +10,12 @@ import server/row
 import server/slots
 import server/verbs { Verbs }
 import ./access { Engineer }
-import ./call { Micros }
 import ./durations
-import ./percentile { WholePercent }
 import ./query { Only }
-import ./reanalysis
 import ./renames
+import ./selection { Selection, Slow }
 import ./share { Delay, Share, Total, Totals }
-import ./window
+import ./window { Window }
 
 pub fn add_routes(edit router: http.Router<access.Bearer>) {
   router.with(report_options, group => {
@@ -44,62 +42,19 @@ pub fn report<R>(engineer: Engineer, make: marks.Snapshot<Tx, R, error.Error>) -
   }) else fail error.unavailable("Other reports took too long.")
 }
 
-// The two ways to ask for slow starts alone. `slowest` is doubly optional so that an empty value
-// can be refused, and isn't taken to mean all of the requests.
-pub data Slow { slowest: WholePercent?? = none, min_duration_us: Micros? = none }
-  where slowest is not some(none), "can't have an empty slowest",
-    slowest is none or min_duration_us is none, "can't have both slowest and min_duration_us"
-
-pub Slow is http.Query
-
-// Returns none if there's no option, or if there's no request to take a percentage of.
-pub fn find_cutoff(edit tx: Tx, engineer: Engineer, window: window.Window, slow: Slow) -> Micros? {
-  some(some(percent)) = slow.slowest else return slow.min_duration_us
-  durations.read_cutoff(edit tx, counted(engineer, window, none), percent)
-}
-
-// The requests that a report counts.
-pub fn counted(
-  engineer: Engineer,
-  window: window.Window,
-  cutoff_us: Micros?,
-) -> sql.Rows<access.Requests> {
-  var rows = window.narrow(access.requests(engineer)).where("status = 'complete'")
-  if cutoff_us is some(least) { rows = rows.where("duration_us >= {least}") }
-  rows
-}
-
-// All of those requests' blame. Only a cutoff needs the join, since no other request has any.
-fn counted_blame(
-  engineer: Engineer,
-  window: window.Window,
-  cutoff_us: Micros?,
-) -> sql.Rows<access.Blame> {
-  rows = window.narrow(access.blame(engineer))
-  if cutoff_us is none { return rows }
-
-  rows.where("request_id in (select request.id from {counted(engineer, window, cutoff_us)})")
-}
-
 // The sum is text, since it may not fit in an Int.
 data TotalsRow is Row { complete: Total, requests: Total, excluded_requests: Total, wait_us: Text }
 
-pub fn read_totals(edit tx: Tx, engineer: Engineer, window: window.Window, slow: Slow) -> Totals {
-  // So no rename can change a count, a wait, a percentile or a cutoff.
+pub fn read_totals(edit tx: Tx, engineer: Engineer, counted: Selection) -> Totals {
+  // So no rename can change a count, a wait or a percentile.
   claim never uses access.former_names
 
-  window.require_in_order()
-  reanalysis.require_current(edit tx, engineer, window)
-
-  // Only a complete request has a duration.
-  cutoff_us = find_cutoff(edit tx, engineer, window, slow)
-  least_us = cutoff_us else 0
   found = row.required(tx.one<TotalsRow>("""
     select count(*) filter (where status = 'complete') as complete,
-      count(*) filter (where duration_us >= {least_us}) as requests,
+      count(*) filter (where {counted.condition()}) as requests,
       count(*) filter (where status <> 'complete') as excluded_requests,
-      coalesce(sum(duration_us) filter (where duration_us >= {least_us}), 0) as wait_us
-    from {window.narrow(access.requests(engineer))}
+      coalesce(sum(duration_us) filter (where {counted.condition()}), 0) as wait_us
+    from {counted.window.narrow(access.requests(engineer))}
     """))
 
   wait_us = found.wait_us.to_int() else fail error.new(
@@ -108,15 +63,14 @@ pub fn read_totals(edit tx: Tx, engineer: Engineer, window: window.Window, slow:
     code: "window_too_large",
   )
 
+  complete = selection.complete_requests(engineer, counted.window)
   Totals {
     requests: found.requests,
     excluded_requests: found.excluded_requests,
     wait_us,
-    percentiles: Flat(
-      durations.read_percentiles(edit tx, counted(engineer, window, none), found.complete)
-    ),
-    cutoff_us,
-    faster_requests: if slow == Slow {} { none } else { found.complete - found.requests },
+    percentiles: Flat(durations.read_percentiles(edit tx, complete, found.complete)),
+    cutoff_us: counted.cutoff_us,
+    faster_requests: if counted.has_option { found.complete - found.requests } else { none },
   }
 }
 
@@ -137,17 +91,12 @@ fn unless_too_many(take delays: List<Delay>) -> List<Delay> {
 }
 
 // The longest is first. Names are looked up after they're added up, so that it's once for each.
-pub fn team_delays(
-  edit tx: Tx,
-  engineer: Engineer,
-  window: window.Window,
-  cutoff_us: Micros?,
-) -> List<Delay> {
+pub fn team_delays(edit tx: Tx, engineer: Engineer, counted: Selection) -> List<Delay> {
   unless_too_many(tx.all<Delay>("""
     select coalesce(current_name, team) as name, sum(delay_us)::bigint as delay_us
     from (
       select team, sum(delay_us) as delay_us
-      from {counted_blame(engineer, window, cutoff_us)} group by team
+      from {counted.blame(engineer)} group by team
     ) uploaded left join {access.former_names(engineer)} on former_name.name = team
     group by coalesce(current_name, team) order by delay_us desc, name limit {max_names + 1}
     """))
@@ -157,14 +106,12 @@ pub fn team_delays(
 pub fn operation_delays(
   edit tx: Tx,
   engineer: Engineer,
-  window: window.Window,
-  cutoff_us: Micros?,
+  counted: Selection,
   team: Str,
 ) -> List<Delay> {
-  blame = counted_blame(engineer, window, cutoff_us)
   unless_too_many(tx.all<Delay>("""
     select operation as name, sum(delay_us)::bigint as delay_us
-    from {renames.of_team(blame, access.former_names(engineer), team)}
+    from {renames.of_team(counted.blame(engineer), access.former_names(engineer), team)}
     group by operation order by delay_us desc, name limit {max_names + 1}
     """))
 }
@@ -180,15 +127,11 @@ fn ranked(totals: Totals, delays: [Delay]) -> List<Ranked> {
 
 data Ranking is Json { totals: Flat<Totals>, teams: List<Ranked> }
 
-fn rank_teams(
-  engineer: Engineer,
-  _: Only<window.Window, Slow>,
-  window: window.Window,
-  slow: Slow,
-) -> Ranking {
+fn rank_teams(engineer: Engineer, _: Only<Window, Slow>, window: Window, slow: Slow) -> Ranking {
   report(engineer, tx => {
-    totals = read_totals(edit tx, engineer, window, slow)
-    delays = team_delays(edit tx, engineer, window, totals.cutoff_us)
+    counted = selection.select(edit tx, engineer, window, slow)
+    totals = read_totals(edit tx, engineer, counted)
+    delays = team_delays(edit tx, engineer, counted)
     Ranking { totals: Flat(totals), teams: ranked(totals, delays) }
   })
 }
@@ -197,14 +140,15 @@ data TeamReport is Json { totals: Flat<Totals>, share: Share?, operations: List<
 
 fn show_team(
   engineer: Engineer,
-  _: Only<window.Window, Slow>,
+  _: Only<Window, Slow>,
   team: http.WithSlashes,
-  window: window.Window,
+  window: Window,
   slow: Slow,
 ) -> TeamReport {
   report(engineer, tx => {
-    totals = read_totals(edit tx, engineer, window, slow)
-    delays = operation_delays(edit tx, engineer, window, totals.cutoff_us, team.text)
+    counted = selection.select(edit tx, engineer, window, slow)
+    totals = read_totals(edit tx, engineer, counted)
+    delays = operation_delays(edit tx, engineer, counted, team.text)
     TeamReport {
       totals: Flat(totals),
       share: totals.share(delays.sum(delay => delay.delay_us)),

@@ -11,8 +11,9 @@ import server/verbs { Verbs }
 import ./access { Engineer, Releases }
 import ./comparison { NamedShift, PercentileChange, Shift, Sides }
 import ./query { Only }
-import ./rankings { Slow }
-import ./window
+import ./rankings
+import ./selection { Selection, Slow }
+import ./window { Window }
 
 pub fn add_routes(edit router: http.Router<access.Bearer>) {
   router.change("POST /releases", add_release)
@@ -57,8 +58,8 @@ fn delete_release(engineer: Engineer, edit tx: Tx, id: Id<Releases>) {
 type Hours = Int where 1 <= it <= 366 * 24
 data Reach is http.Query { hours: Hours = 24 }
 
-// A release, with the windows that meet at it.
-data Surroundings { release: Release, before: window.Window, after: window.Window, sides: Sides }
+// A release, with the requests in the windows that meet at it.
+data Surroundings { release: Release, before: Selection, after: Selection, sides: Sides }
 
 fn look_around(
   edit tx: Tx,
@@ -69,11 +70,11 @@ fn look_around(
 ) -> Surroundings {
   release = error.found(tx.find<Release>(access.releases(engineer), id))
   (at, length) = (release.released_at, 1h * reach.hours)
-  before = window.Window { from: at - length, to: at }
-  after = window.Window { from: at, to: at + length }
+  before = selection.select(edit tx, engineer, Window { from: at - length, to: at }, slow)
+  after = selection.select(edit tx, engineer, Window { from: at, to: at + length }, slow)
   sides = Sides {
-    before: rankings.read_totals(edit tx, engineer, before, slow),
-    after: rankings.read_totals(edit tx, engineer, after, slow),
+    before: rankings.read_totals(edit tx, engineer, before),
+    after: rankings.read_totals(edit tx, engineer, after),
   }
 
   Surroundings { release, before, after, sides }
@@ -95,8 +96,8 @@ fn compare_teams(
 ) -> TeamShifts {
   rankings.report(engineer, tx => {
     around = look_around(edit tx, engineer, id, reach, slow)
-    before = rankings.team_delays(edit tx, engineer, around.before, around.sides.before.cutoff_us)
-    after = rankings.team_delays(edit tx, engineer, around.after, around.sides.after.cutoff_us)
+    before = rankings.team_delays(edit tx, engineer, around.before)
+    after = rankings.team_delays(edit tx, engineer, around.after)
     TeamShifts {
       release: around.release,
       sides: Flat(around.sides),
@@ -124,20 +125,8 @@ fn compare_operations(
 ) -> OperationShifts {
   rankings.report(engineer, tx => {
     around = look_around(edit tx, engineer, id, reach, slow)
-    before = rankings.operation_delays(
-      edit tx,
-      engineer,
-      around.before,
-      around.sides.before.cutoff_us,
-      team.text,
-    )
-    after = rankings.operation_delays(
-      edit tx,
-      engineer,
-      around.after,
-      around.sides.after.cutoff_us,
-      team.text,
-    )
+    before = rankings.operation_delays(edit tx, engineer, around.before, team.text)
+    after = rankings.operation_delays(edit tx, engineer, around.after, team.text)
     OperationShifts {
       release: around.release,
       sides: Flat(around.sides),
