@@ -9,13 +9,13 @@ import server/verbs { Verbs }
 import ./access { Engineer }
 import ./call { Micros }
 import ./query { Only }
-import ./rankings
 import ./renames
+import ./reports
 import ./selection { Selection, Slow }
 import ./window { Window }
 
 pub fn add_routes(edit router: http.Router<access.Bearer>) {
-  router.with(rankings.report_options, group => group.read("GET /delays", list_delays))
+  router.with(reports.report_options, group => group.read("GET /delays", list_delays))
 }
 
 // A name that's too long to upload just has no blame, as on a team's page.
@@ -43,7 +43,7 @@ fn list_delays(
     slow
   }
 
-  rankings.report(engineer, tx => {
+  reports.run(engineer, tx => {
     counted = selection.select(edit tx, engineer, window, option)
     var page = read_page(edit tx, engineer, counted, suspect, wanted)
     page.next = page.next.map(position => Bookmark.after(counted, position).text())

@@ -19,6 +19,7 @@ import ./rankings
 import ./reanalysis
 import ./releases
 import ./renames
+import ./reports
 import ./requests
 import ./selection
 
@@ -71,11 +72,7 @@ claim never uses access.calls_to_reanalyze except [reanalysis.reanalyze]
 claim never uses access.blame_to_reanalyze except [reanalysis.reanalyze, reanalysis.newest_outdated]
 
 // No report adds up a window before it has looked for outdated blame, in the same snapshot.
-claim before rankings.team_delays(_, _, counted) inside db.snapshot {
-  reanalysis.require_current(_, _, counted.window) returned _
-}
-
-claim before rankings.operation_delays(_, _, counted, _) inside db.snapshot {
+claim before reports.read_delays(_, _, counted, _) inside db.snapshot {
   reanalysis.require_current(_, _, counted.window) returned _
 }
 
@@ -85,14 +82,8 @@ claim before delays.read_page(_, _, counted, _, _) inside db.snapshot {
 
 // A report's delays and its totals have the same window, cutoff and snapshot, or else they wouldn't
 // add up.
-claim before rankings.team_delays(_, _, counted) inside db.snapshot {
-  any rankings.read_totals(_, _, totaled) returned totals {
-    totaled == counted and totals.cutoff_us == counted.cutoff_us
-  }
-}
-
-claim before rankings.operation_delays(_, _, counted, _) inside db.snapshot {
-  any rankings.read_totals(_, _, totaled) returned totals {
+claim before reports.read_delays(_, _, counted, _) inside db.snapshot {
+  any reports.read_totals(_, _, totaled) returned totals {
     totaled == counted and totals.cutoff_us == counted.cutoff_us
   }
 }
@@ -119,7 +110,7 @@ claim before access.blame_to_write inside db.transaction { access.hold_token ret
 claim before requests.lock_request inside slots.run_when_free { true }
 claim before renames.lock_names inside slots.run_when_free { true }
 claim before access.lock_token inside slots.run_when_free { true }
-claim before rankings.read_totals inside slots.run_when_free { true }
+claim before reports.read_totals inside slots.run_when_free { true }
 claim before selection.select inside slots.run_when_free { true }
 claim before access.blame inside slots.run_when_free { true }
 

@@ -1,5 +1,6 @@
 import keys
 import tasks
+import server/db
 import server/scenarios { Reply }
 import server/test_db
 import ./call { Call, Name, in_background, labeled, timed }

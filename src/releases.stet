@@ -11,15 +11,16 @@ import server/verbs { Verbs }
 import ./access { Engineer, Releases }
 import ./comparison { NamedShift, PercentileChange, Shift, Sides }
 import ./query { Only }
-import ./rankings
-import ./selection { Selection, Slow }
+import ./reports { Breakdown }
+import ./selection { Slow }
+import ./share { Delay }
 import ./window { Window }
 
 pub fn add_routes(edit router: http.Router<access.Bearer>) {
   router.change("POST /releases", add_release)
   router.query("GET /releases", list_releases)
   router.change("DELETE /releases/:id", delete_release)
-  router.with(rankings.report_options, group => {
+  router.with(reports.report_options, group => {
     group.read("GET /releases/:id/teams", compare_teams)
     group.read("GET /releases/:id/teams/:team*", compare_operations)
   })
@@ -58,8 +59,13 @@ fn delete_release(engineer: Engineer, edit tx: Tx, id: Id<Releases>) {
 type Hours = Int where 1 <= it <= 366 * 24
 data Reach is http.Query { hours: Hours = 24 }
 
-// A release, with the requests in the windows that meet at it.
-data Surroundings { release: Release, before: Selection, after: Selection, sides: Sides }
+// A release, and what was read from the two windows that meet at it.
+data Surroundings {
+  release: Release,
+  totals: Sides,
+  delays_before: List<Delay>,
+  delays_after: List<Delay>,
+}
 
 fn look_around(
   edit tx: Tx,
@@ -67,25 +73,40 @@ fn look_around(
   id: Id<Releases>,
   reach: Reach,
   slow: Slow,
+  breakdown: Breakdown,
 ) -> Surroundings {
   release = error.found(tx.find<Release>(access.releases(engineer), id))
   (at, length) = (release.released_at, 1h * reach.hours)
   before = selection.select(edit tx, engineer, Window { from: at - length, to: at }, slow)
   after = selection.select(edit tx, engineer, Window { from: at, to: at + length }, slow)
-  sides = Sides {
-    before: rankings.read_totals(edit tx, engineer, before),
-    after: rankings.read_totals(edit tx, engineer, after),
+  Surroundings {
+    release,
+    totals: Sides {
+      before: reports.read_totals(edit tx, engineer, before),
+      after: reports.read_totals(edit tx, engineer, after),
+    },
+    delays_before: reports.read_delays(edit tx, engineer, before, breakdown),
+    delays_after: reports.read_delays(edit tx, engineer, after, breakdown),
   }
-
-  Surroundings { release, before, after, sides }
 }
 
-data TeamShifts is Json {
-  release: Release,
-  sides: Flat<Sides>,
-  change: PercentileChange?,
-  teams: List<NamedShift>,
+// Both comparisons begin with this.
+data Overview is Json { release: Release, totals: Flat<Sides>, change: PercentileChange? }
+
+fn Surroundings.overview(self) -> Overview {
+  Overview { release: @release, totals: Flat(@totals), change: @totals.change() }
 }
+
+fn Surroundings.shifts(self) -> List<NamedShift> { @totals.shifts(@delays_before, @delays_after) }
+
+fn Surroundings.total_shift(self) -> Shift {
+  @totals.shift(
+    @delays_before.sum(delay => delay.delay_us),
+    @delays_after.sum(delay => delay.delay_us),
+  )
+}
+
+data TeamShifts is Json { overview: Flat<Overview>, teams: List<NamedShift> }
 
 fn compare_teams(
   engineer: Engineer,
@@ -94,23 +115,14 @@ fn compare_teams(
   reach: Reach,
   slow: Slow,
 ) -> TeamShifts {
-  rankings.report(engineer, tx => {
-    around = look_around(edit tx, engineer, id, reach, slow)
-    before = rankings.team_delays(edit tx, engineer, around.before)
-    after = rankings.team_delays(edit tx, engineer, around.after)
-    TeamShifts {
-      release: around.release,
-      sides: Flat(around.sides),
-      change: around.sides.change(),
-      teams: around.sides.shifts(before, after),
-    }
+  reports.run(engineer, tx => {
+    around = look_around(edit tx, engineer, id, reach, slow, :teams)
+    TeamShifts { overview: Flat(around.overview()), teams: around.shifts() }
   })
 }
 
 data OperationShifts is Json {
-  release: Release,
-  sides: Flat<Sides>,
-  change: PercentileChange?,
+  overview: Flat<Overview>,
   share: Shift,
   operations: List<NamedShift>,
 }
@@ -123,19 +135,12 @@ fn compare_operations(
   reach: Reach,
   slow: Slow,
 ) -> OperationShifts {
-  rankings.report(engineer, tx => {
-    around = look_around(edit tx, engineer, id, reach, slow)
-    before = rankings.operation_delays(edit tx, engineer, around.before, team.text)
-    after = rankings.operation_delays(edit tx, engineer, around.after, team.text)
+  reports.run(engineer, tx => {
+    around = look_around(edit tx, engineer, id, reach, slow, :operations_of(team.text))
     OperationShifts {
-      release: around.release,
-      sides: Flat(around.sides),
-      change: around.sides.change(),
-      share: around.sides.shift(
-        before.sum(delay => delay.delay_us),
-        after.sum(delay => delay.delay_us),
-      ),
-      operations: around.sides.shifts(before, after),
+      overview: Flat(around.overview()),
+      share: around.total_shift(),
+      operations: around.shifts(),
     }
   })
 }
