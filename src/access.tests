@@ -2,9 +2,10 @@
 import keys
 import tasks
 import server/scenarios { Reply, TestClient, wait }
-import ./call { timed }
-import ./main { add_account, admin, hold_lock, sample_calls, test_keys, with_server, with_token }
-import ./requests { send, with_one_request }
+import ./helpers/calls { timed }
+import ./helpers/locks { hold_lock }
+import ./helpers/samples { sample_calls, with_one_request }
+import ./helpers/service { add_account, admin, send, test_keys, with_server, with_token }
 
 with scenarios
 with Keys, keys.KeyChecks = test_keys()

@@ -1,7 +1,7 @@
 import json
 import keys
 import server/scenarios { Reply }
-import ./main { admin, test_keys, with_server }
+import ./helpers/service { admin, test_keys, with_server }
 
 with scenarios
 with Keys, keys.KeyChecks = test_keys()

@@ -6,11 +6,9 @@ import tasks
 import time
 import server/scenarios { Reply }
 import ./call { Call, Name }
-import ./delays { next_of }
-import ./main { admin, has_field, test_keys, with_server }
+import ./helpers/replies { has_field, next_of }
+import ./helpers/service { admin, rename, send, test_keys, with_server }
 import ./model { History, Line, Option, Period, Verdict }
-import ./renames
-import ./requests { send }
 
 with scenarios
 with Keys, keys.KeyChecks = test_keys()
@@ -296,7 +294,7 @@ const team_names: List<Name> = names + ["n0", "n1"]
 fn rename_at_random(edit rng: Rng, edit histories: List<History>, arrived: Map<Text, List<Call>>) {
   stored = arrived.values().flat_map(calls => calls)
   (from, to) = (team_names[rng.below(team_names.size)], team_names[rng.below(team_names.size)])
-  expect renames.rename(from, to).status() == model.rename(edit histories, stored, from, to)
+  expect rename(from, to).status() == model.rename(edit histories, stored, from, to)
 }
 
 fn check_renamed(arrived: Map<Text, List<Call>>, histories: [History], edit rng: Rng) {

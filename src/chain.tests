@@ -1,5 +1,6 @@
 import random { Rng }
-import ./call { Name, Sketch, in_background, sketched, timed }
+import ./call { Name }
+import ./helpers/calls { Sketch, in_background, sketched, timed }
 import ./model { blamed_at }
 
 fn chain_of(calls: [Call]) -> Text {

@@ -1,21 +1,13 @@
 import keys
 import tasks
 import server/scenarios { Reply }
-import ./main { admin, has_field, test_keys, with_server }
-import ./percentile { bad_options, span, with_ten_requests }
-import ./requests { send }
+import ./helpers/calls { span }
+import ./helpers/replies { listed, next_of }
+import ./helpers/samples { bad_options, with_ten_requests }
+import ./helpers/service { admin, send, test_keys, with_server }
 
 with scenarios
 with Keys, keys.KeyChecks = test_keys()
-
-// Each is such as "r10=930000".
-pub fn listed(reply: Reply) -> List<Text> {
-  List.filled_by(reply.int_at("items.size"), i => {
-    "{reply.text_at("items.{i}.id")}={reply.int_at("items.{i}.delay_us")}"
-  })
-}
-
-pub fn next_of(reply: Reply) -> Text? { json.parse(reply.body).at("next").opt_text() }
 
 test "a team's worst requests come first, and the newest of those that tie" {
   with_ten_requests(() => {

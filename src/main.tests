@@ -1,54 +1,16 @@
-// Helpers for the tests that run the real server beside an empty database, on a simulated network
-// and clock. Each module's scenes are in its own tests.
+// Tests of every route. Each module's scenes are in its own tests, and what they share is in
+// helpers/.
 import json
-import keys { FakeKeys }
-import sql
+import keys
 import tasks
 import server/access_test { Customer }
-import server/db { Schema }
-import server/scenarios { Reply, TestClient, anonymous, as_user, fill_in_path, served_routes, wait }
+import server/scenarios { anonymous, fill_in_path, served_routes, wait }
 import server/test_db
-
-const admin_token: Str = "the admin's token for tests"
-
-// The test database accepts any client, so its password is empty.
-pub fn test_keys() -> FakeKeys {
-  FakeKeys.with_keys([("DATABASE_URL", "".bytes), ("ADMIN_TOKEN", admin_token.bytes)])
-}
+import ./helpers/samples { sample_calls }
+import ./helpers/service { add_account, admin, rename, tamper, test_keys, with_server, with_token }
 
 with scenarios
-with Keys, KeyChecks = test_keys()
-
-pub fn with_server(scene: fn()) { test_db.run(main, database.Migrations.steps, scene) }
-
-pub fn with_token(name: Str, token: Str) -> TestClient {
-  as_user(name).with_header("authorization", "Bearer {token}")
-}
-
-pub fn admin() -> TestClient { with_token("admin", admin_token) }
-
-pub fn add_account(role: Role) -> TestClient {
-  body = json.object().put("name", role.name).put("role", role).finish()
-  id = admin().post("/accounts", body).int_at("id")
-  with_token("{role.name}{id}", admin().post("/accounts/{id}/token", "").text_at("token"))
-}
-
-// A null counts as a field, so this is how to tell that one is absent.
-pub fn has_field(reply: Reply, name: Str) -> Bool {
-  json.decode<Map<Text, json.RawJson>>(reply.body).has(name)
-}
-
-// A statement takes none of a test's time, so this is how to make some of the server's slow.
-pub fn hold_lock(lock: sql.Statement, time: Duration) {
-  var outsider = test_db.of_scene()
-  outsider.idle_transaction_timeout = 2 * time
-  with db.Pool = db.new_pool(), db.Db = outsider {
-    db.transaction_no_retry(tx => {
-      _ = tx.execute_and_count(lock)
-      wait(time)
-    })
-  }
-}
+with Keys, keys.KeyChecks = test_keys()
 
 test "only admins hand out tokens, and a new token ends the last one" {
   with_server(() => {
@@ -66,7 +28,7 @@ test "README.md's statement ends every issued token, and new ones can then be is
     intruders = [first, add_account(:admin), add_account(:engineer)]
     for client in intruders { expect client.get("/teams").status() == 200 }
 
-    requests.tamper("update account set token_hash = null")
+    tamper("update account set token_hash = null")
     fresh = with_token("fresh", admin().post("/accounts/3/token", "").text_at("token"))
     expect fresh.get("/teams").status() == 200
     for client in intruders { expect client.get("/teams").status() == 401 }
@@ -86,29 +48,6 @@ test "an admin whose token has ended can't issue a new one from a call that they
 
     expect held.status() == 401
   })
-}
-
-// A well-formed call to each route that needs a token, with the role that it needs.
-pub fn sample_calls() -> List<(Role, Str, Str, Str)> {
-  upload = `{"calls":[{"id":"a","team":"t","operation":"o","start_us":0,"end_us":1}]}`
-  release = `{"name":"first","released_at":"2027-03-01T00:00:00Z"}`
-  blank = "    "
-  [
-    (Role.admin, "POST", "/accounts", `{"name":"me","role":"admin"}`),
-    (Role.admin, "POST", "/accounts/1/token", blank),
-    (Role.admin, "POST", "/renames", `{"from":"t","to":"u"}`),
-    (Role.collector, "POST", "/requests/1/calls", upload),
-    (Role.engineer, "GET", "/requests", blank),
-    (Role.engineer, "GET", "/requests/1", blank),
-    (Role.engineer, "GET", "/teams", blank),
-    (Role.engineer, "GET", "/teams/1", blank),
-    (Role.engineer, "GET", "/delays?team=t", blank),
-    (Role.engineer, "POST", "/releases", release),
-    (Role.engineer, "GET", "/releases", blank),
-    (Role.engineer, "GET", "/releases/1/teams", blank),
-    (Role.engineer, "GET", "/releases/1/teams/1", blank),
-    (Role.engineer, "DELETE", "/releases/1", blank),
-  ]
 }
 
 test "there's a sample call for every route" {
@@ -190,8 +129,8 @@ fn set_up_roles(name: Str) -> Customer {
   expect engineer.post("/releases", release).status() == 201
 
   // The team gets its name back, so that the calls above can be made again.
-  expect renames.rename(name, "{name} renamed").status() == 200
-  expect renames.rename("{name} renamed", name).status() == 200
+  expect rename(name, "{name} renamed").status() == 200
+  expect rename("{name} renamed", name).status() == 200
 
   Customer {
     people: [admin(), engineer, collector],

@@ -1,37 +1,13 @@
 import json
 import keys
 import server/scenarios { Reply }
-import ./call { Call, Micros, Name, in_background, labeled, timed }
-import ./delays { listed }
-import ./main { admin, has_field, test_keys, with_server }
-import ./rankings { percents }
-import ./requests { send }
+import ./helpers/calls { in_background, span }
+import ./helpers/replies { has_field, listed, percents }
+import ./helpers/samples { bad_options, with_ten_requests }
+import ./helpers/service { admin, send, test_keys, with_server }
 
 with scenarios
 with Keys, keys.KeyChecks = test_keys()
-
-// Its times are in milliseconds after 2027-01-15T08:00:00Z.
-pub fn span(team: Name, operation: Name, parent_id: Name?, from_ms: Int, to_ms: Int) -> Call {
-  base_us = 1_800_000_000_000_000
-  call = timed("{operation}{from_ms}", parent_id, base_us + 1000 * from_ms, base_us + 1000 * to_ms)
-  labeled(call, team, operation)
-}
-
-// r1 to r10 start a second apart, and last 100, 100, 100, 100, 110, 120, 130, 200, 200 and 1,000
-// ms.
-pub fn with_ten_requests(scene: fn()) {
-  with_server(() => {
-    for i, license_ms in [30, 30, 30, 30, 40, 50, 60, 130, 130, 930] {
-      start_ms = 1000 * (i + 1)
-      root = span("player", "play", none, start_ms, start_ms + 70 + license_ms)
-      manifest = span("cdn", "manifest", root.id, start_ms, start_ms + 60)
-      license = span("drm", "license", root.id, start_ms + 60, start_ms + 60 + license_ms)
-      expect send(admin(), "r{i + 1}", [root, manifest, license]).status() == 200
-    }
-
-    scene()
-  })
-}
 
 fn percentiles(reply: Reply, prefix: Str = "") -> List<Int> {
   ["p50_us", "p90_us", "p99_us"].map(name => reply.int_at("{prefix}{name}"))
@@ -167,12 +143,6 @@ test "with no requests there's nothing to take a percentage of" {
       == `{"requests":0,"excluded_requests":0,"wait_us":0,"faster_requests":0,"teams":[]}`
   })
 }
-
-pub const bad_options = [
-  "slowest=0", "slowest=101", "slowest=1.5", "slowest=", "slowest=most", "slowest=5&slowest=6",
-  "min_duration_us=-1", "min_duration_us=9007199254740992", "slowest=5&min_duration_us=1",
-  "slowest=5&min_duration_us=0",
-]
 
 test "every report refuses a bad option, or both at once" {
   with_server(() => {

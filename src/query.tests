@@ -1,11 +1,10 @@
 import json
 import keys
 import server/scenarios { anonymous, fill_in_path, served_routes }
-import ./call { timed }
-import ./delays { listed }
-import ./main { add_account, admin, test_keys, with_server }
-import ./percentile { span }
-import ./requests { send, with_one_request }
+import ./helpers/calls { span, timed }
+import ./helpers/replies { listed }
+import ./helpers/samples { with_one_request }
+import ./helpers/service { add_account, admin, send, test_keys, with_server }
 
 with scenarios
 with Keys, keys.KeyChecks = test_keys()
@@ -63,7 +62,7 @@ fn names_taken(pattern: Str) -> List<Str> {
 }
 
 // Each name that some route takes, with a value that it accepts.
-const samples: List<(Text, Text)> = [
+const known_names: List<(Text, Text)> = [
   ("status", "complete"),
   ("team", "drm"),
   ("operation", "license"),
@@ -90,7 +89,7 @@ test "every read either reads a query name or refuses it" {
       if method != "GET" or pattern == "/healthz" { continue }
 
       path = fill_in_path(pattern, ["1"])[0]
-      for (name, value) in samples + strays.map(name => (name, "1")) {
+      for (name, value) in known_names + strays.map(name => (name, "1")) {
         needed = if pattern == "/delays" and name != "team" { "team=drm&" } else { "" }
         asked = "{path}?{needed}{name}"
 

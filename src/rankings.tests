@@ -3,23 +3,14 @@ import tasks
 import server/db
 import server/scenarios { Reply }
 import server/test_db
-import ./call { Call, Name, in_background, labeled, timed }
-import ./main { admin, test_keys, with_server }
-import ./percentile { span }
-import ./renames
-import ./requests { keys_call, send, with_one_request }
+import ./call { Call, Name }
+import ./helpers/calls { in_background, labeled, span, timed }
+import ./helpers/replies { percents }
+import ./helpers/samples { bad_byte, keys_call, odd_names, with_one_request }
+import ./helpers/service { admin, rename, send, test_keys, with_server }
 
 with scenarios
 with Keys, keys.KeyChecks = test_keys()
-
-// Such as "drm_team=75.00 play_team=25.00".
-pub fn percents(reply: Reply, list: Str = "teams") -> Text {
-  List
-    .filled_by(reply.int_at("{list}.size"), i => {
-      "{reply.text_at("{list}.{i}.name")}={reply.json_at("{list}.{i}.percent")}"
-    })
-    .join(" ")
-}
 
 test "teams are ranked by their share of the wait, and background calls have none" {
   with_server(() => {
@@ -187,29 +178,14 @@ test "a team's name that ends in a newline is refused, since its page couldn't b
   })
 }
 
-// U+FFFD, which is what a bad byte decodes to.
-pub const bad_byte: Name = "\u{fffd}"
-
 test "a team can't be given the name U+FFFD, since its page couldn't be asked for" {
   with_one_request(() => {
     expect send(admin(), "r1", [keys_call(bad_byte)]).status() == 400
-    expect renames.rename("drm", bad_byte).status() == 400
+    expect rename("drm", bad_byte).status() == 400
 
     expect send(admin(), "r1", [keys_call("x{bad_byte}")]).status() == 200
     expect admin().get("/teams/x%EF%BF%BD").int_at("share.delay_us") == 40_000
   })
-}
-
-// Unicode's line breaks, invisible marks, lookalikes of a dot or a slash, and last characters.
-const odd_characters = "\u{2028}\u{2029}\u{200b}\u{202e}\u{feff}\u{2024}\u{ff0e}\u{ff0f}\u{fffc}\u{fffe}\u{ffff}\u{10ffff}"
-
-// Those and every Latin-1 character by itself, and every short name of those that mean something in
-// a path.
-pub fn odd_names() -> List<Text> {
-  pieces: List<Text> = ["", "a", ".", "..", "/", "\\", ";", "%2e", bad_byte]
-  joined = pieces.flat_map(a => pieces.flat_map(b => pieces.map(c => "{a}{b}{c}")))
-  characters = List.filled_by(256, code => Char(u8(code))) + odd_characters.char_list()
-  Set.of(joined + characters.map(each => "{each}")).keys()
 }
 
 test "a team's name is accepted exactly when its pages can be asked for" {
@@ -229,7 +205,7 @@ test "a team's name is accepted exactly when its pages can be asked for" {
       if upload.status() == 200 {
         expect page.int_at("share.delay_us") == 9 and shifts.int_at("share.after.delay_us") == 9
       } else {
-        expect (name, renames.rename("a", name).status()) == (name, 400)
+        expect (name, rename("a", name).status()) == (name, 400)
       }
     }
   })

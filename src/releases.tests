@@ -1,10 +1,10 @@
 import keys
 import tasks
 import server/scenarios { wait }
-import ./call { Micros, Name, labeled, timed }
-import ./main { add_account, admin, hold_lock, test_keys, with_server }
-import ./percentile { span }
-import ./requests { send }
+import ./call { Micros, Name }
+import ./helpers/calls { labeled, span, timed }
+import ./helpers/locks { hold_lock }
+import ./helpers/service { add_account, admin, send, test_keys, with_server }
 
 with scenarios
 with Keys, keys.KeyChecks = test_keys()

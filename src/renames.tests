@@ -2,21 +2,16 @@ import keys
 import tasks
 import server/scenarios { Reply, TestClient, kill, start, wait }
 import server/test_db
-import ./call { in_background, timed }
-import ./delays { listed }
-import ./main { add_account, admin, hold_lock, test_keys, with_server }
-import ./percentile { span }
-import ./rankings { percents }
-import ./requests { keys_call, license_call, send, tamper, with_one_request }
+import ./helpers/calls { in_background, span, timed }
+import ./helpers/locks { hold_lock }
+import ./helpers/replies { listed, percents }
+import ./helpers/samples { keys_call, license_call, with_one_request }
+import ./helpers/service {
+  add_account, admin, rename, rename_as, send, tamper, test_keys, with_server,
+}
 
 with scenarios
 with Keys, keys.KeyChecks = test_keys()
-
-pub fn rename(from: Str, to: Str) -> Reply { rename_as(admin(), from, to) }
-
-fn rename_as(client: TestClient, from: Str, to: Str) -> Reply {
-  client.post("/renames", json.object().put("from", from).put("to", to).finish())
-}
 
 // r1 is before the release, and r2 and r3 are after it. drm has 25% of the wait, and licensing
 // 47.5%.

@@ -2,30 +2,13 @@ import keys
 import tasks
 import server/scenarios { Reply, TestClient, anonymous, wait }
 import server/test_db
-import ./call { timed }
-import ./main { add_account, admin, hold_lock, test_keys, with_server }
-import ./percentile { span }
-import ./rankings { bad_byte, odd_names }
+import ./helpers/calls { timed }
+import ./helpers/locks { hold_lock }
+import ./helpers/samples { bad_byte, odd_names }
+import ./helpers/service { add_account, admin, send, tamper, test_keys, with_server }
 
 with scenarios
 with Keys, keys.KeyChecks = test_keys()
-
-pub fn send(client: TestClient, id: Str, calls: [Call]) -> Reply {
-  client.post("/requests/{id}/calls", json.object().put("calls", copy calls).finish())
-}
-
-// The two children of r1's root.
-pub fn license_call(team: Name) -> Call { span(team, "license", "play1000", 1000, 1050) }
-pub fn keys_call(team: Name) -> Call { span(team, "keys", "play1000", 1050, 1090) }
-
-// r1 starts a second after a release. It has player's root of 100 ms and drm's `license_call`.
-pub fn with_one_request(scene: fn()) {
-  with_server(() => {
-    _ = admin().post("/releases", `{"name":"v2","released_at":"2027-01-15T08:00:00Z"}`)
-    _ = send(admin(), "r1", [span("player", "play", none, 1000, 1100), license_call("drm")])
-    scene()
-  })
-}
 
 fn saved_blame() -> Text {
   test_db.rows("select team || '/' || operation || '=' || delay_us from blame order by team")
@@ -164,13 +147,6 @@ test "whatever fails, an upload is saved whole or not at all, and can be sent ag
     expect send(admin(), "r", late).int_at("call_count") == 2
     expect saved_blame() == with_late
   })
-}
-
-// Sends the database a change that no route would make.
-pub fn tamper(change: sql.Statement) {
-  with db.Pool = db.new_pool(), db.Db = test_db.of_scene() {
-    db.transaction(tx => tx.execute(change))
-  }
 }
 
 // Holds up the uploads to request "r", as one that's slow to save does.

@@ -1,5 +1,5 @@
 import random
-import ./call { Sketch, sketched, timed }
+import ./helpers/calls { Sketch, sketched, timed }
 
 test "each missing parent is named once" {
   calls = [

@@ -6,14 +6,16 @@ import tasks
 import server/db
 import server/scenarios { becomes_true, start, wait }
 import server/test_db
-import ./database { Migrations }
 import ./arrival
-import ./call { Call, labeled, timed }
-import ./main { admin, hold_lock, test_keys, with_server }
+import ./call { Call }
+import ./database { Migrations }
+import ./helpers/calls { labeled, timed }
+import ./helpers/locks { hold_lock }
+import ./helpers/replies { percents }
+import ./helpers/samples { bad_byte }
+import ./helpers/service { admin, rename, send, test_keys, with_server }
+import ./main
 import ./model
-import ./renames
-import ./requests { send }
-import ./rankings { bad_byte, percents }
 
 with scenarios
 with Keys, keys.KeyChecks = test_keys()
@@ -52,7 +54,7 @@ test "stored requests are ranked by the new rules, with nothing sent again" {
 
 test "a team that was stored before renames existed can be renamed" {
   upgrade(late_and_absurd, () => {
-    expect renames.rename("cdn", "drm").status() == 200
+    expect rename("cdn", "drm").status() == 200
     expect percents(admin().get("/teams")) == "drm=95.00 player=5.00"
   })
 }
@@ -79,7 +81,7 @@ test "a team that was stored as U+FFFD is still shown, and can be renamed" {
       and ranking.int_at("teams.1.delay_us") == 40_000
     expect admin().get("/delays?team=%EF%BF%BD").int_at("items.0.delay_us") == 40_000
 
-    expect renames.rename(bad_byte, "keys").status() == 200
+    expect rename(bad_byte, "keys").status() == 200
     expect admin().get("/teams/keys").int_at("share.delay_us") == 40_000
     expect send(admin(), "r1", [labeled(timed("b", "root", 50_000, 90_000), "keys", "keys")])
         .int_at("added")

@@ -1,3 +1,6 @@
+// Makes calls for tests.
+import ../call { Call, Micros, Name }
+
 // The team and the operation are named after the id, but all three differ, so that a mix-up shows.
 pub fn timed(id: Name, parent_id: Name?, start_us: Micros, end_us: Micros) -> Call {
   Call { id, parent_id, team: "{id}_team", operation: "{id}_op", start_us, end_us }
@@ -8,6 +11,13 @@ pub fn labeled(call: Call, team: Name, operation: Name) -> Call {
 }
 
 pub fn in_background(call: Call) -> Call { Call { ..copy call, background: true } }
+
+// Its times are in milliseconds after 2027-01-15T08:00:00Z.
+pub fn span(team: Name, operation: Name, parent_id: Name?, from_ms: Int, to_ms: Int) -> Call {
+  base_us = 1_800_000_000_000_000
+  call = timed("{operation}{from_ms}", parent_id, base_us + 1000 * from_ms, base_us + 1000 * to_ms)
+  labeled(call, team, operation)
+}
 
 // Few values, so that calls often touch, tie and overlap.
 type Tick = Int where 0 <= it <= 12
