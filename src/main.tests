@@ -7,7 +7,9 @@ import server/access_test { Customer }
 import server/scenarios { anonymous, fill_in_path, served_routes, wait }
 import server/test_db
 import ./helpers/samples { sample_calls }
-import ./helpers/service { add_account, admin, rename, tamper, test_keys, with_server, with_token }
+import ./helpers/service {
+  add_account, admin, post_release, rename, tamper, test_keys, with_server, with_token,
+}
 
 with scenarios
 with Keys, keys.KeyChecks = test_keys()
@@ -84,9 +86,8 @@ test "collectors only upload, engineers don't, and strangers do nothing" {
       expect client.post("/requests/r/calls", upload).status() == status
     }
 
-    release = `{"name":"first","released_at":"2027-03-01T00:00:00Z"}`
     for (client, status) in [(engineer, 201), (anonymous(), 401), (collector, 403)] {
-      expect client.post("/releases", release).status() == status
+      expect post_release(client, "first", "2027-03-01T00:00:00Z").status() == status
     }
 
     for path in [
@@ -125,8 +126,7 @@ fn set_up_roles(name: Str) -> Customer {
   next = engineer.get("/delays?team={name}&limit=1").text_at("next")
   expect engineer.get("/delays?team={name}&after={next}").status() == 200
 
-  release = json.object().put("name", name).put("released_at", "1970-01-01T00:00:00Z").finish()
-  expect engineer.post("/releases", release).status() == 201
+  expect post_release(engineer, name, "1970-01-01T00:00:00Z").status() == 201
 
   // The team gets its name back, so that the calls above can be made again.
   expect rename(name, "{name} renamed").status() == 200

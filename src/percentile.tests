@@ -1,10 +1,9 @@
-import json
 import keys
 import server/scenarios { Reply }
 import ./helpers/calls { in_background, span }
 import ./helpers/replies { has_field, listed, percents }
 import ./helpers/samples { bad_options, with_ten_requests }
-import ./helpers/service { admin, send, test_keys, with_server }
+import ./helpers/service { admin, record_release, send, test_keys, with_server }
 
 with scenarios
 with Keys, keys.KeyChecks = test_keys()
@@ -41,14 +40,10 @@ test "a percentile is exact on each side of a round number of requests" {
   })
 }
 
-fn add_release(at: Str) -> Int {
-  body = json.object().put("name", at).put("released_at", at).finish()
-  admin().post("/releases", body).int_at("id")
-}
-
 test "a release shows how the percentiles changed, once both sides have them" {
   with_ten_requests(() => {
-    (midway, early) = (add_release("2027-01-15T08:00:05.5Z"), add_release("2027-01-15T08:00:00Z"))
+    (midway, early) =
+      (record_release("2027-01-15T08:00:05.5Z"), record_release("2027-01-15T08:00:00Z"))
     for page in ["teams", "teams/drm"] {
       reply = admin().get("/releases/{midway}/{page}")
       expect percentiles(reply, "before.") == [100_000, 110_000, 110_000]
@@ -97,7 +92,7 @@ test "a cutoff leaves just the slow starts, with every tie, and the same percent
 
 test "each side of a release finds its own cutoff" {
   with_ten_requests(() => {
-    id = add_release("2027-01-15T08:00:05.5Z")
+    id = record_release("2027-01-15T08:00:05.5Z")
     own = admin().get("/releases/{id}/teams?slowest=20")
     expect cut(own, "before.") == "1 of at least 110000, and 4 faster"
     expect cut(own, "after.") == "1 of at least 1000000, and 4 faster"
@@ -146,7 +141,7 @@ test "with no requests there's nothing to take a percentage of" {
 
 test "every report refuses a bad option, or both at once" {
   with_server(() => {
-    id = add_release("2027-01-15T08:00:00Z")
+    id = record_release("2027-01-15T08:00:00Z")
     paths: List<Text> = ["/teams", "/teams/t", "/releases/{id}/teams", "/releases/{id}/teams/t"]
     for path in paths {
       for option in bad_options {

@@ -7,7 +7,7 @@ import ./call { Call, Name }
 import ./helpers/calls { in_background, labeled, span, timed }
 import ./helpers/replies { percents }
 import ./helpers/samples { bad_byte, keys_call, odd_names, with_one_request }
-import ./helpers/service { admin, rename, send, test_keys, with_server }
+import ./helpers/service { admin, record_release, rename, send, test_keys, with_server }
 
 with scenarios
 with Keys, keys.KeyChecks = test_keys()
@@ -191,7 +191,7 @@ test "a team can't be given the name U+FFFD, since its page couldn't be asked fo
 test "a team's name is accepted exactly when its pages can be asked for" {
   set_time_limit(5m)
   with_server(() => {
-    _ = admin().post("/releases", `{"name":"v2","released_at":"1970-01-01T00:00:00Z"}`)
+    _ = record_release("1970-01-01T00:00:00Z")
     for i, name in odd_names() {
       team = Name.of(name) else continue
       upload = send(admin(), "r{i}", [labeled(timed("a", none, 0, 9), team, "play")])

@@ -4,7 +4,10 @@ import server/scenarios { wait }
 import ./call { Micros, Name }
 import ./helpers/calls { labeled, span, timed }
 import ./helpers/locks { hold_lock }
-import ./helpers/service { add_account, admin, send, test_keys, with_server }
+import ./helpers/samples { hour_us, release_time, release_us }
+import ./helpers/service {
+  add_account, admin, post_release, record_release, send, test_keys, with_server,
+}
 
 with scenarios
 with Keys, keys.KeyChecks = test_keys()
@@ -22,18 +25,9 @@ test "an engineer records a release once" {
 test "a release's name has up to 200 bytes" {
   with_server(() => {
     for (name, status) in [("é".repeat(100), 201), ("€".repeat(67), 400)] {
-      body = json.object().put("name", name).put("released_at", "2027-03-01T00:00:00Z").finish()
-      expect admin().post("/releases", body).status() == status
+      expect post_release(admin(), name, release_time).status() == status
     }
   })
-}
-
-const hour_us = 3_600_000_000
-const release_us = 48 * hour_us
-
-fn record(name: Str, at: Str = "1970-01-03T00:00:00Z") -> Int {
-  body = json.object().put("name", name).put("released_at", at).finish()
-  admin().post("/releases", body).int_at("id")
 }
 
 // The player spends 100 µs of its own, and then waits for the team. Both operations are "start".
@@ -49,7 +43,7 @@ fn play(start_us: Micros, team: Name, delay_us: Micros) {
 
 test "releases are listed newest first, and a mistaken one can be deleted" {
   with_server(() => {
-    (newer, older) = (record("newer", "2027-01-01T00:00:00Z"), record("older"))
+    (newer, older) = (record_release("2027-01-01T00:00:00Z"), record_release(release_time))
     expect admin().get("/releases").int_at("items.0.id") == newer
     expect admin().delete("/releases/{newer}").status() == 204
     expect admin().get("/releases").int_at("items.0.id") == older
@@ -59,7 +53,7 @@ test "releases are listed newest first, and a mistaken one can be deleted" {
 
 test "a release shows how each team's delay changed, whatever the traffic" {
   with_server(() => {
-    id = record("drm 2.0")
+    id = record_release(release_time)
     play(release_us - 2, "drm", 100)
     play(release_us - 1, "cdn", 100)
     play(release_us, "drm", 300)
@@ -93,7 +87,8 @@ test "a release's sides reach past other releases, and each has its own cutoff" 
       expect send(admin(), "r{start_ms}", [root, license]).status() == 200
     }
 
-    (first, second) = (record("v1", "2027-01-15T08:00:02Z"), record("v2", "2027-01-15T08:00:04Z"))
+    (first, second) =
+      (record_release("2027-01-15T08:00:02Z"), record_release("2027-01-15T08:00:04Z"))
     all = admin().get("/releases/{first}/teams/drm")
     expect all.int_at("after.requests") == 2 and all.int_at("share.after.delay_us") == 250_000
     expect all.json_at("share.change") == `{"mean_us":75000,"percentage_points":-8.33}`
@@ -112,7 +107,7 @@ test "a late root moves its request to the other side of a release" {
       (-1, 0, "before", "after"),
     ] {
       day = 3 + 3 * i
-      (id, at_us) = (record("v{i}", "1970-01-0{day}T00:00:00Z"), (day - 1) * 24 * hour_us)
+      (id, at_us) = (record_release("1970-01-0{day}T00:00:00Z"), (day - 1) * 24 * hour_us)
 
       _ = send(admin(), "r{i}", [timed("drm", "play", at_us + child_us, at_us + 50)])
       expect admin().get("/releases/{id}/teams").int_at("{from}.excluded_requests") == 1
@@ -130,7 +125,7 @@ test "a late root moves its request to the other side of a release" {
 
 test "no change is reported until both sides have requests" {
   with_server(() => {
-    id = record("drm 2.0")
+    id = record_release(release_time)
     play(release_us - 24 * hour_us, "drm", 100)
     play(release_us + 24 * hour_us, "ads", 300)
 
@@ -148,7 +143,7 @@ test "no change is reported until both sides have requests" {
 test "a release may be at either end of the calendar" {
   with_server(() => {
     for at in ["0000-01-01T00:00:00Z", "9999-12-31T23:59:59Z"] {
-      expect admin().get("/releases/{record(at, at)}/teams?hours=8784").json_at("teams") == "[]"
+      expect admin().get("/releases/{record_release(at)}/teams?hours=8784").json_at("teams") == "[]"
     }
 
     expect admin().get("/releases").int_at("items.size") == 2
@@ -157,7 +152,8 @@ test "a release may be at either end of the calendar" {
 
 test "slow comparisons don't hold up an upload" {
   with_server(() => {
-    (collector, engineer, id) = (add_account(:collector), add_account(:engineer), record("v2"))
+    (collector, engineer, id) =
+      (add_account(:collector), add_account(:engineer), record_release(release_time))
     _ = tasks.all(
       () => hold_lock("lock table release", 10s),
       () => tasks.map_index(20, _ => {
@@ -178,7 +174,7 @@ test "however many reports are slow, the same caller's other calls are served" {
   set_time_limit(5m)
   crowd = each(80, 600)
   with_server(() => {
-    id = record("v2")
+    id = record_release(release_time)
     paths: List<Text> = [
       "/teams",
       "/teams/t",
@@ -204,7 +200,7 @@ test "however many reports are slow, the same caller's other calls are served" {
 
 test "one engineer's slow reports leave room for another's, and everyone's for an upload" {
   with_server(() => {
-    (engineers, id) = (List.filled_by(8, _ => add_account(:engineer)), record("v2"))
+    (engineers, id) = (List.filled_by(8, _ => add_account(:engineer)), record_release(release_time))
     _ = tasks.all(
       () => hold_lock("lock table release", 10s),
       () => tasks.map_index(80, i => {

@@ -7,7 +7,7 @@ import ./helpers/locks { hold_lock }
 import ./helpers/replies { listed, percents }
 import ./helpers/samples { keys_call, license_call, with_one_request }
 import ./helpers/service {
-  add_account, admin, rename, rename_as, send, tamper, test_keys, with_server,
+  add_account, admin, record_release, rename, rename_as, send, tamper, test_keys, with_server,
 }
 
 with scenarios
@@ -34,7 +34,7 @@ fn with_three_requests(scene: fn()) {
       span("licensing", "keys", "play4000", 4120, 4180),
       in_background(span("stats", "beacon", "play4000", 4000, 4010)),
     ])
-    _ = admin().post("/releases", `{"name":"v2","released_at":"2027-01-15T08:00:02Z"}`)
+    _ = record_release("2027-01-15T08:00:02Z")
 
     scene()
   })

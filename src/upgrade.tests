@@ -6,14 +6,15 @@ import tasks
 import server/db
 import server/scenarios { becomes_true, start, wait }
 import server/test_db
-import ./arrival
 import ./call { Call }
 import ./database { Migrations }
+import ./helpers/agreement { check_everything }
 import ./helpers/calls { labeled, timed }
+import ./helpers/drawn { draw_uploads, gather }
 import ./helpers/locks { hold_lock }
 import ./helpers/replies { percents }
-import ./helpers/samples { bad_byte }
-import ./helpers/service { admin, rename, send, test_keys, with_server }
+import ./helpers/samples { bad_byte, release_time }
+import ./helpers/service { admin, record_release, rename, send, test_keys, with_server }
 import ./main
 import ./model
 
@@ -209,15 +210,10 @@ test "whatever the old build saved, a report is refused until it agrees with the
 ) {
   set_time_limit(5m)
   with_server(() => {
-    arrival.add_release()
+    _ = record_release(release_time)
 
     var rng = random.new(seed), arrived = Map<Text, List<Call>>()
-    for upload in arrival.draw_uploads(edit rng) {
-      for call in upload.calls {
-        arrived.get_or_insert(upload.request_id, []).push_unique(call)
-      }
-    }
-
+    gather(edit arrived, draw_uploads(edit rng))
     for id, calls in arrived {
       expect send(admin(), id, calls).status() == 200
       if old_root(calls) is some(root) and rng.below(3) == 0 { save_as_old_build(id, root) }
@@ -225,7 +221,7 @@ test "whatever the old build saved, a report is refused until it agrees with the
 
     meanwhile = reports.map(path => admin().get(path))
     wait(10s)
-    arrival.check_everything(arrived, edit rng)
+    check_everything(arrived, edit rng)
     for i, reply in meanwhile {
       if reply.status() == 503 {
         expect reply.text_at("code") == "reanalyzing"

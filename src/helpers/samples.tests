@@ -2,7 +2,7 @@
 import ../access { Role }
 import ../call { Call, Name }
 import ./calls { span }
-import ./service { admin, send, with_server }
+import ./service { admin, record_release, send, with_server }
 
 // ## Stored requests
 
@@ -13,7 +13,7 @@ pub fn keys_call(team: Name) -> Call { span(team, "keys", "play1000", 1050, 1090
 // r1 starts a second after a release. It has player's root of 100 ms and drm's `license_call`.
 pub fn with_one_request(scene: fn()) {
   with_server(() => {
-    _ = admin().post("/releases", `{"name":"v2","released_at":"2027-01-15T08:00:00Z"}`)
+    _ = record_release("2027-01-15T08:00:00Z")
     _ = send(admin(), "r1", [span("player", "play", none, 1000, 1100), license_call("drm")])
     scene()
   })
@@ -36,6 +36,12 @@ pub fn with_ten_requests(scene: fn()) {
 }
 
 // ## Inputs
+
+pub const hour_us = 3_600_000_000
+
+// A time for a release that has room for windows before it, in both of its forms.
+pub const release_time: Str = "1970-01-03T00:00:00Z"
+pub const release_us = 48 * hour_us
 
 // A well-formed call to each route that needs a token, with the role that it needs.
 pub fn sample_calls() -> List<(Role, Str, Str, Str)> {

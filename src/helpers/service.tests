@@ -35,6 +35,17 @@ pub fn send(client: TestClient, id: Str, calls: [Call]) -> Reply {
   client.post("/requests/{id}/calls", json.object().put("calls", copy calls).finish())
 }
 
+pub fn post_release(client: TestClient, name: Str, at: Str) -> Reply {
+  client.post("/releases", json.object().put("name", name).put("released_at", at).finish())
+}
+
+// Returns its id. It's named after its time.
+pub fn record_release(at: Str) -> Int {
+  reply = post_release(admin(), at, at)
+  expect reply.status() == 201
+  reply.int_at("id")
+}
+
 pub fn rename(from: Str, to: Str) -> Reply { rename_as(admin(), from, to) }
 
 pub fn rename_as(client: TestClient, from: Str, to: Str) -> Reply {
