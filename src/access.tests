@@ -3,7 +3,7 @@ import keys
 import tasks
 import server/scenarios { Reply, TestClient, wait }
 import ./helpers/calls { timed }
-import ./helpers/locks { hold_lock }
+import ./helpers/locks { while_crowded }
 import ./helpers/samples { sample_calls, with_one_request }
 import ./helpers/service { add_account, admin, send, test_keys, with_server, with_token }
 
@@ -13,23 +13,21 @@ with Keys, keys.KeyChecks = test_keys()
 // Account 2's report runs from 1 s to 10 s, and its token's replacement is asked for at 2 s.
 // `meanwhile` begins at 3 s.
 fn while_replacing(leaver: TestClient, meanwhile: concurrent fn()) {
-  (_, report, issued, _) = tasks.all(
-    () => hold_lock("lock table release", 10s),
-    () => {
-      wait(1s)
-      leaver.get("/releases/1/teams?slowest=90")
-    },
-    () => {
-      wait(2s)
-      admin().post("/accounts/2/token", "")
-    },
-    () => {
-      wait(3s)
-      meanwhile()
-    },
+  (reports, (issued, _)) = while_crowded(
+    "lock table release",
+    10s,
+    1,
+    _ => leaver.get("/releases/1/teams?slowest=90"),
+    () => tasks.all(
+      () => admin().post("/accounts/2/token", ""),
+      () => {
+        wait(1s)
+        meanwhile()
+      },
+    ),
   )
 
-  expect report.status() == 200 and issued.status() == 201
+  expect reports[0].status() == 200 and issued.status() == 201
   expect with_token("successor", issued.text_at("token")).get("/requests/r1").status() == 200
   expect leaver.get("/requests/r1").status() == 401
 }
@@ -109,22 +107,22 @@ test "however often busy accounts' tokens are asked for, the replacements hold u
   with_one_request(() => {
     leavers = List.filled_by(accounts, _ => add_account(:engineer))
     bystander = add_account(:admin)
-    (_, _, issued, _) = tasks.all(
-      () => hold_lock("lock table release", 10s),
-      () => tasks.map_index(accounts, i => {
-        wait(1s)
-        expect leavers[i].get("/releases/1/teams").status() == 200
-      }),
-      () => tasks.map_index(accounts * times, i => {
-        wait(2s)
-        admin().post("/accounts/{2 + i % accounts}/token", "").text_at("token")
-      }),
-      () => {
-        wait(3s)
-        for client in [bystander, admin()] {
-          check_is_served(client, ["/requests", "/requests/r1"])
-        }
-      },
+    (_, (issued, _)) = while_crowded(
+      "lock table release",
+      10s,
+      accounts,
+      i => { expect leavers[i].get("/releases/1/teams").status() == 200 },
+      () => tasks.all(
+        () => tasks.map_index(accounts * times, i => {
+          admin().post("/accounts/{2 + i % accounts}/token", "").text_at("token")
+        }),
+        () => {
+          wait(1s)
+          for client in [bystander, admin()] {
+            check_is_served(client, ["/requests", "/requests/r1"])
+          }
+        },
+      ),
     )
 
     expect issued.count(token => with_token("successor", token).get("/requests").status() == 200)
@@ -135,12 +133,14 @@ test "however often busy accounts' tokens are asked for, the replacements hold u
 test "a replacement whose turn doesn't come gets 503, and the last token stays" {
   with_one_request(() => {
     engineer = add_account(:engineer)
-    _ = tasks.all(
-      () => hold_lock("select pg_advisory_xact_lock_shared(2)", 40s),
-      () => tasks.map_index(2, _ => {
-        wait(1s)
+    _ = while_crowded(
+      "select pg_advisory_xact_lock_shared(2)",
+      40s,
+      2,
+      _ => {
         expect admin().with_timeout(1m).post("/accounts/2/token", "").status() == 503
-      }),
+      },
+      () => {},
     )
 
     expect engineer.get("/requests/r1").status() == 200

@@ -3,7 +3,7 @@ import tasks
 import server/scenarios { wait }
 import ./call { Micros, Name }
 import ./helpers/calls { labeled, span, timed }
-import ./helpers/locks { hold_lock }
+import ./helpers/locks { while_crowded }
 import ./helpers/samples { hour_us, release_time, release_us }
 import ./helpers/service {
   add_account, admin, post_release, record_release, send, test_keys, with_server,
@@ -154,14 +154,12 @@ test "slow comparisons don't hold up an upload" {
   with_server(() => {
     (collector, engineer, id) =
       (add_account(:collector), add_account(:engineer), record_release(release_time))
-    _ = tasks.all(
-      () => hold_lock("lock table release", 10s),
-      () => tasks.map_index(20, _ => {
-        wait(1s)
-        expect engineer.get("/releases/{id}/teams").status() == 200
-      }),
+    _ = while_crowded(
+      "lock table release",
+      10s,
+      20,
+      _ => { expect engineer.get("/releases/{id}/teams").status() == 200 },
       () => {
-        wait(2s)
         expect send(collector.with_timeout(1s), "r", [timed("play", none, 0, 9)]).end
           is :status(200)
       },
@@ -182,14 +180,12 @@ test "however many reports are slow, the same caller's other calls are served" {
       "/releases/{id}/teams/t",
       "/delays?team=t",
     ]
-    _ = tasks.all(
-      () => hold_lock("lock table blame", 10s),
-      () => tasks.map_index(crowd, i => {
-        wait(1s)
-        expect admin().get(paths[i % paths.size]).status() == 200
-      }),
+    _ = while_crowded(
+      "lock table blame",
+      10s,
+      crowd,
+      i => { expect admin().get(paths[i % paths.size]).status() == 200 },
       () => {
-        wait(2s)
         hurried = admin().with_timeout(1s)
         for path in ["/requests", "/releases"] { expect hurried.get(path).end is :status(200) }
         expect hurried.post("/accounts", `{"name":"new","role":"engineer"}`).end is :status(201)
@@ -201,15 +197,16 @@ test "however many reports are slow, the same caller's other calls are served" {
 test "one engineer's slow reports leave room for another's, and everyone's for an upload" {
   with_server(() => {
     (engineers, id) = (List.filled_by(8, _ => add_account(:engineer)), record_release(release_time))
-    _ = tasks.all(
-      () => hold_lock("lock table release", 10s),
-      () => tasks.map_index(80, i => {
-        wait(if i < 10 { 1s } else { 4s })  // The first engineer starts ahead of the rest.
+    _ = while_crowded(
+      "lock table release",
+      10s,
+      80,
+      i => {
+        if i >= 10 { wait(3s) }  // The first engineer starts ahead of the rest.
         expect engineers[i / 10].get("/releases/{id}/teams").status() == 200
-      }),
+      },
       () => {
         hurried = admin().with_timeout(1s)
-        wait(2s)
         expect hurried.get("/teams").end is :status(200)
         wait(3s)
         expect send(hurried, "r", [timed("play", none, 0, 9)]).end is :status(200)

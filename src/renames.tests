@@ -3,7 +3,7 @@ import tasks
 import server/scenarios { Reply, TestClient, kill, start, wait }
 import server/test_db
 import ./helpers/calls { in_background, span, timed }
-import ./helpers/locks { hold_lock }
+import ./helpers/locks { names_lock, request_lock, while_crowded }
 import ./helpers/replies { listed, percents }
 import ./helpers/samples { keys_call, license_call, with_one_request }
 import ./helpers/service {
@@ -139,19 +139,14 @@ test "of simultaneous renames of one team, just one is saved" {
   })
 }
 
-// Holds up renames, as a slow one on another server does.
-fn keep_locked(time: Duration) { hold_lock("select pg_advisory_xact_lock(1, 1)", time) }
-
 test "renames that wait their turn don't hold up other calls" {
   with_three_requests(() => {
-    _ = tasks.all(
-      () => keep_locked(10s),
-      () => tasks.map_index(20, i => {
-        wait(1s)
-        expect rename("nobody", "n{i}").status() == 404
-      }),
+    _ = while_crowded(
+      names_lock(),
+      10s,
+      20,
+      i => { expect rename("nobody", "n{i}").status() == 404 },
       () => {
-        wait(2s)
         hurried = admin().with_timeout(1s)
         expect send(hurried, "other", [timed("play", none, 0, 9)]).end is :status(200)
         for path in ["/requests/r1", "/teams"] { expect hurried.get(path).end is :status(200) }
@@ -162,12 +157,14 @@ test "renames that wait their turn don't hold up other calls" {
 
 test "a rename whose turn doesn't come gets 503, and changes nothing" {
   with_three_requests(() => {
-    _ = tasks.all(
-      () => keep_locked(40s),
-      () => tasks.map_index(2, i => {
-        wait(1s)
+    _ = while_crowded(
+      names_lock(),
+      40s,
+      2,
+      i => {
         expect rename_as(admin().with_timeout(1m), "cdn", "edge{i}").status() == 503
-      }),
+      },
+      () => {},
     )
 
     expect saved_names() == ""
@@ -177,14 +174,12 @@ test "a rename whose turn doesn't come gets 503, and changes nothing" {
 test "once a token has been replaced, no rename that was waiting with it is saved" {
   with_three_requests(() => {
     leaver = add_account(:admin)
-    (_, _, when_replaced) = tasks.all(
-      () => keep_locked(3s),
-      () => tasks.map_index(2, i => {
-        wait(1s)
-        rename_as(leaver, ["cdn", "drm"][i], "new{i}")
-      }),
+    (_, when_replaced) = while_crowded(
+      names_lock(),
+      3s,
+      2,
+      i => rename_as(leaver, ["cdn", "drm"][i], "new{i}"),
       () => {
-        wait(2s)
         expect admin().post("/accounts/2/token", "").status() == 201
         saved_names()
       },
@@ -269,17 +264,15 @@ test "a call counts once under any of a merged team's names, even twice in one u
 
 test "uploads that waited their turn go by a rename that was saved meanwhile" {
   with_one_request(() => {
-    (_, added, _) = tasks.all(
-      () => hold_lock("select id from request where id = 'r1' for update", 3s),
-      () => tasks.map_index(4, i => {
-        wait(1s)
+    (added, _) = while_crowded(
+      request_lock("r1"),
+      3s,
+      4,
+      i => {
         batch = [license_call("licensing"), keys_call(["drm", "licensing"][i % 2])]
         send(admin(), "r1", batch).int_at("added")
-      }),
-      () => {
-        wait(2s)
-        expect rename("drm", "licensing").status() == 200
       },
+      () => { expect rename("drm", "licensing").status() == 200 },
     )
 
     expect added.sorted() == [0, 0, 0, 1]

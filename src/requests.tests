@@ -3,7 +3,7 @@ import tasks
 import server/scenarios { Reply, TestClient, anonymous, wait }
 import server/test_db
 import ./helpers/calls { timed }
-import ./helpers/locks { hold_lock }
+import ./helpers/locks { request_lock, while_crowded }
 import ./helpers/samples { bad_byte, odd_names }
 import ./helpers/service { add_account, admin, send, tamper, test_keys, with_server }
 
@@ -149,23 +149,16 @@ test "whatever fails, an upload is saved whole or not at all, and can be sent ag
   })
 }
 
-// Holds up the uploads to request "r", as one that's slow to save does.
-fn keep_locked(time: Duration) {
-  hold_lock("select id from request where id = 'r' for update", time)
-}
-
 test "once a token has been replaced, no upload that was waiting with it is saved" {
   with_server(() => {
     collector = add_account(:collector)
     _ = send(collector, "r", [timed("play", none, 0, 90)])
-    (_, _, when_replaced) = tasks.all(
-      () => keep_locked(3s),
-      () => tasks.map_index(2, i => {
-        wait(1s)
-        send(collector, "r", [timed("c{i}", "play", 10, 80)])
-      }),
+    (_, when_replaced) = while_crowded(
+      request_lock("r"),
+      3s,
+      2,
+      i => send(collector, "r", [timed("c{i}", "play", 10, 80)]),
       () => {
-        wait(2s)
         expect admin().post("/accounts/2/token", "").status() == 201
         admin().get("/requests/r").body
       },
@@ -180,14 +173,14 @@ test "uploads that wait for one request don't hold up those to another" {
     collector = add_account(:collector)
     root = timed("play", none, 0, 90)
     _ = send(collector, "r", [root])
-    _ = tasks.all(
-      () => keep_locked(10s),
-      () => tasks.map_index(20, i => {
-        wait(1s)
+    _ = while_crowded(
+      request_lock("r"),
+      10s,
+      20,
+      i => {
         expect send(collector, "r", [timed("c{i}", "play", 10, 80)]).status() == 200
-      }),
+      },
       () => {
-        wait(2s)
         expect send(collector.with_timeout(1s), "other", [root]).end is :status(200)
       },
     )
@@ -203,14 +196,12 @@ test "however many uploads wait for one request, the same caller's other calls a
   with_server(() => {
     root = timed("play", none, 0, 90)
     _ = send(admin(), "r", [root])
-    _ = tasks.all(
-      () => keep_locked(10s),
-      () => tasks.map_index(crowd, _ => {
-        wait(1s)
-        expect send(admin(), "r", [root]).status() == 200
-      }),
+    _ = while_crowded(
+      request_lock("r"),
+      10s,
+      crowd,
+      _ => { expect send(admin(), "r", [root]).status() == 200 },
       () => {
-        wait(2s)
         hurried = admin().with_timeout(1s)
         expect send(hurried, "other", [root]).end is :status(200)
         for path in ["/requests", "/requests/r", "/teams", "/releases"] {

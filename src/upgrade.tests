@@ -11,7 +11,7 @@ import ./database { Migrations }
 import ./helpers/agreement { check_everything }
 import ./helpers/calls { labeled, timed }
 import ./helpers/drawn { draw_uploads, gather }
-import ./helpers/locks { hold_lock }
+import ./helpers/locks { hold_lock, request_lock }
 import ./helpers/replies { percents }
 import ./helpers/samples { bad_byte, release_time }
 import ./helpers/service { admin, record_release, rename, send, test_keys, with_server }
@@ -141,10 +141,6 @@ fn save_as_old_build(id: Str, root: Call) {
   }
 }
 
-fn keep_locked(time: Duration) {
-  hold_lock("select id from request where id = 'r' for update", time)
-}
-
 test "until a request is analyzed again, only the reports that it could change are refused" {
   with_server(() => {
     root = timed("play", none, 20, 700_000_000)
@@ -153,7 +149,7 @@ test "until a request is analyzed again, only the reports that it could change a
 
     earlier = "/teams?to=1970-01-01T00:00:00.000010Z"
     _ = tasks.all(
-      () => keep_locked(10s),
+      () => hold_lock(request_lock("r"), 10s),
       () => {
         wait(6s)
         expect admin().get("/teams").text_at("code") == "reanalyzing"
@@ -180,7 +176,7 @@ test "reanalysis doesn't undo an upload that it races with" {
     _ = send(admin(), "r", [root, timed("cdn", "play", 0, 41)])
     save_as_old_build("r", root)
     _ = tasks.all(
-      () => keep_locked(10s),
+      () => hold_lock(request_lock("r"), 10s),
       () => {
         wait(upload_after)
         expect send(admin(), "r", [timed("drm", "play", 40, 95)]).status() == 200
