@@ -1,14 +1,89 @@
-// What happens while a token's replacement waits for a report that's using the old one.
+// Tests of tokens. Those of roles are in main.tests.
 import keys
 import tasks
-import server/scenarios { Reply, TestClient, wait }
+import server/scenarios { Reply, TestClient, anonymous, wait }
 import ./helpers/calls { timed }
 import ./helpers/locks { while_crowded }
 import ./helpers/samples { sample_calls, with_one_request }
-import ./helpers/service { add_account, admin, send, test_keys, with_server, with_token }
+import ./helpers/service { add_account, admin, send, tamper, test_keys, with_server, with_token }
 
 with scenarios
 with Keys, keys.KeyChecks = test_keys()
+
+// ## Issuing and ending them
+
+test "only admins hand out tokens, and a new token ends the last one" {
+  with_server(() => {
+    engineer = add_account(:engineer)
+    expect anonymous().post("/accounts/2/token", "").status() == 401
+    expect engineer.post("/accounts/2/token", "").status() == 403
+    expect admin().post("/accounts/2/token", "").status() == 201
+    expect engineer.post("/accounts/2/token", "").status() == 401
+  })
+}
+
+test "an admin can replace the token that they call with" {
+  with_server(() => {
+    leaver = add_account(:admin)
+    issued = leaver.post("/accounts/2/token", "")
+    expect issued.status() == 201
+    expect leaver.get("/releases").status() == 401
+    expect with_token("successor", issued.text_at("token")).get("/releases").status() == 200
+  })
+}
+
+test "an account that doesn't exist gets no token" {
+  with_server(() => {
+    expect admin().post("/accounts/99/token", "").status() == 404
+  })
+}
+
+test "README.md's statement ends every issued token, and new ones can then be issued" {
+  with_server(() => {
+    first = with_token("first", admin().post("/accounts/1/token", "").text_at("token"))
+    intruders = [first, add_account(:admin), add_account(:engineer)]
+    for client in intruders { expect client.get("/teams").status() == 200 }
+
+    tamper("update account set token_hash = null")
+    fresh = with_token("fresh", admin().post("/accounts/3/token", "").text_at("token"))
+    expect fresh.get("/teams").status() == 200
+    for client in intruders { expect client.get("/teams").status() == 401 }
+  })
+}
+
+test "an admin whose token has ended can't issue a new one from a call that they held open" {
+  with_server(() => {
+    leaver = add_account(:admin)
+    (held, _) = tasks.all(
+      () => leaver.with_slow_body(1s).post("/accounts/2/token", "    "),
+      () => {
+        wait(500ms)
+        expect admin().post("/accounts/2/token", "").status() == 201
+      },
+    )
+
+    expect held.status() == 401
+  })
+}
+
+test "no route serves a call whose token was replaced while its body was arriving" {
+  with_server(() => {
+    for i, (role, method, path, body) in sample_calls() {
+      leaver = add_account(role).with_slow_body(1s)
+      (held, _) = tasks.all(
+        () => leaver.call(method, path, body),
+        () => {
+          wait(500ms)
+          expect admin().post("/accounts/{2 + i}/token", "").status() == 201
+        },
+      )
+
+      expect held.status() == 401
+    }
+  })
+}
+
+// ## While a replacement waits for a report that's using the old token
 
 // Account 2's report runs from 1 s to 10 s, and its token's replacement is asked for at 2 s.
 // `meanwhile` begins at 3 s.
@@ -144,15 +219,5 @@ test "a replacement whose turn doesn't come gets 503, and the last token stays" 
     )
 
     expect engineer.get("/requests/r1").status() == 200
-  })
-}
-
-test "an admin can replace the token that they call with" {
-  with_server(() => {
-    leaver = add_account(:admin)
-    issued = leaver.post("/accounts/2/token", "")
-    expect issued.status() == 201
-    expect leaver.get("/releases").status() == 401
-    expect with_token("successor", issued.text_at("token")).get("/releases").status() == 200
   })
 }

@@ -17,9 +17,3 @@ test "an account needs a known role, and a name of up to 100 characters of any s
     expect post_account("ann", "viewer").status() == 400
   })
 }
-
-test "an account that doesn't exist gets no token" {
-  with_server(() => {
-    expect admin().post("/accounts/99/token", "").status() == 404
-  })
-}

@@ -1,79 +1,21 @@
-// Tests of every route. Each module's scenes are in its own tests, and what they share is in
-// helpers/.
+// Tests of who may call each route. Each module's scenes are in its own tests, and what they share
+// is in helpers/.
 import json
 import keys
-import tasks
 import server/access_test { Customer }
-import server/scenarios { anonymous, fill_in_path, served_routes, wait }
+import server/scenarios { anonymous, fill_in_path, served_routes }
 import server/test_db
 import ./helpers/samples { sample_calls }
-import ./helpers/service {
-  add_account, admin, post_release, rename, tamper, test_keys, with_server, with_token,
-}
+import ./helpers/service { add_account, admin, post_release, rename, test_keys, with_server }
 
 with scenarios
 with Keys, keys.KeyChecks = test_keys()
-
-test "only admins hand out tokens, and a new token ends the last one" {
-  with_server(() => {
-    engineer = add_account(:engineer)
-    expect anonymous().post("/accounts/2/token", "").status() == 401
-    expect engineer.post("/accounts/2/token", "").status() == 403
-    expect admin().post("/accounts/2/token", "").status() == 201
-    expect engineer.post("/accounts/2/token", "").status() == 401
-  })
-}
-
-test "README.md's statement ends every issued token, and new ones can then be issued" {
-  with_server(() => {
-    first = with_token("first", admin().post("/accounts/1/token", "").text_at("token"))
-    intruders = [first, add_account(:admin), add_account(:engineer)]
-    for client in intruders { expect client.get("/teams").status() == 200 }
-
-    tamper("update account set token_hash = null")
-    fresh = with_token("fresh", admin().post("/accounts/3/token", "").text_at("token"))
-    expect fresh.get("/teams").status() == 200
-    for client in intruders { expect client.get("/teams").status() == 401 }
-  })
-}
-
-test "an admin whose token has ended can't issue a new one from a call that they held open" {
-  with_server(() => {
-    leaver = add_account(:admin)
-    (held, _) = tasks.all(
-      () => leaver.with_slow_body(1s).post("/accounts/2/token", "    "),
-      () => {
-        wait(500ms)
-        expect admin().post("/accounts/2/token", "").status() == 201
-      },
-    )
-
-    expect held.status() == 401
-  })
-}
 
 test "there's a sample call for every route" {
   with_server(() => {
     sampled = sample_calls().map(((_, method, path, _)) => "{method} {path.cut('?').0}")
     for (method, pattern) in served_routes() {
       expect pattern == "/healthz" or sampled.has("{method} {fill_in_path(pattern, ["1"])[0]}")
-    }
-  })
-}
-
-test "no route serves a call whose token was replaced while its body was arriving" {
-  with_server(() => {
-    for i, (role, method, path, body) in sample_calls() {
-      leaver = add_account(role).with_slow_body(1s)
-      (held, _) = tasks.all(
-        () => leaver.call(method, path, body),
-        () => {
-          wait(500ms)
-          expect admin().post("/accounts/{2 + i}/token", "").status() == 201
-        },
-      )
-
-      expect held.status() == 401
     }
   })
 }
