@@ -4,41 +4,15 @@ and before and after a rename.
 
 The argument is how many requests each hour has. They're written straight to the database.
 """
-import json
 import os
 import shutil
 import subprocess
 import sys
-import time
-import urllib.error
-import urllib.request
 
-TOKEN = "the-admin-token-for-this-script"
+from service import ask, running
+
 COUNT = int(sys.argv[1]) if sys.argv[1:] else 30_000
-URL = f"http://127.0.0.1:{os.environ['PORT']}"
 FIRST_HOUR = "from=2027-01-15T08:00:00Z&to=2027-01-15T09:00:00Z"
-
-
-def ask(path, body=None):
-    request = urllib.request.Request(
-        URL + path,
-        data=None if body is None else json.dumps(body).encode(),
-        headers={"Authorization": f"Bearer {TOKEN}", "Content-Type": "application/json"},
-    )
-    began = time.monotonic()
-    reply = json.load(urllib.request.urlopen(request, timeout=30))
-    if (seconds := time.monotonic() - began) > 1:
-        print(f"{path[:100]}: {seconds:.1f} s", flush=True)
-    return reply
-
-
-def wait_until_up():
-    for _ in range(300):
-        try:
-            return urllib.request.urlopen(URL + "/healthz", timeout=5)
-        except OSError:
-            time.sleep(0.1)
-    raise SystemExit("the server didn't start")
 
 
 def run_sql(statements):
@@ -99,16 +73,8 @@ def check_each_option(team="drm", others_us=70_000):
     check_reports(team, others_us, "slowest=1", durations()[-COUNT // 100])
 
 
-def rename(old, new):
-    """Returns the reply's status."""
-    began = time.monotonic()
-    try:
-        ask("/renames", {"from": old, "to": new})
-        return 200
-    except urllib.error.HTTPError as refusal:
-        return refusal.status
-    finally:
-        print(f"renaming {old} to {new}: {time.monotonic() - began:.1f} s", flush=True)
+def rename(old, new, status=200):
+    ask("/renames", {"from": old, "to": new}, status)
 
 
 if not shutil.which("psql"):
@@ -116,10 +82,8 @@ if not shutil.which("psql"):
         reason.write("it needs psql")
     sys.exit()
 
-server = subprocess.Popen([os.environ["PROGRAM"]], env={**os.environ, "ADMIN_TOKEN": TOKEN})
-try:
-    wait_until_up()
-    ask("/releases", {"name": "first", "released_at": "2027-01-15T09:00:00Z"})
+with running():
+    ask("/releases", {"name": "first", "released_at": "2027-01-15T09:00:00Z"}, 201)
 
     # After these quiet years, Postgres expects one row an hour at most until it looks again.
     for table in ["request", "call", "blame"]:
@@ -130,16 +94,13 @@ try:
     for hour in ["08", "09"]:
         store(COUNT, f"2027-01-15T{hour}:00:00Z", f"interval '1 hour' / {COUNT}")
     check_each_option()
-    assert rename("nobody", "licensing") == 404  # This has to look at every call.
-    assert rename("drm", "licensing") == 200
+    rename("nobody", "licensing", 404)  # This has to look at every call.
+    rename("drm", "licensing")
     check_each_option("licensing")
-    assert rename("licensing", "drm") == 200
+    rename("licensing", "drm")
 
     print("with fresh statistics")
     run_sql("analyze request, call, blame")
     check_each_option()
-    assert rename("drm", "cdn") == 200
+    rename("drm", "cdn")
     check_each_option("cdn", others_us=10_000)
-finally:
-    server.terminate()
-    server.wait()

@@ -1,44 +1,12 @@
 #!/usr/bin/env python3
 """Runs the built server on the largest requests that it allows, and two copies on uploads that race."""
-import json
-import os
 import random
-import subprocess
-import time
-import urllib.error
-import urllib.request
 from concurrent.futures import ThreadPoolExecutor
 
-TOKEN = "the-admin-token-for-this-script"
+from service import PORT, ask, running
+
 MAX_CALLS = 10_000
-PORTS = [int(os.environ["PORT"]) + copy for copy in range(2)]
-
-
-def ask(path, body=None, status=200, port=PORTS[0]):
-    request = urllib.request.Request(
-        f"http://127.0.0.1:{port}{path}",
-        data=None if body is None else json.dumps(body).encode(),
-        headers={"Authorization": f"Bearer {TOKEN}", "Content-Type": "application/json"},
-    )
-    began = time.monotonic()
-    try:
-        reply = urllib.request.urlopen(request, timeout=60)
-    except urllib.error.HTTPError as refusal:
-        reply = refusal
-    text = reply.read()
-    assert reply.status == status, (path, reply.status, text[:200])
-    if (seconds := time.monotonic() - began) > 0.2:
-        print(f"{path}: {seconds:.1f} s")
-    return json.loads(text)
-
-
-def wait_until_up(port):
-    for _ in range(300):
-        try:
-            return urllib.request.urlopen(f"http://127.0.0.1:{port}/healthz", timeout=5)
-        except OSError:
-            time.sleep(0.1)
-    raise SystemExit("the server didn't start")
+PORTS = [PORT, PORT + 1]
 
 
 def call(number, parent, start_us, end_us, team=None):
@@ -173,12 +141,7 @@ def try_racing_renames():
 
 
 random.seed(1)
-servers = []
-try:
-    for port in PORTS:
-        settings = {**os.environ, "ADMIN_TOKEN": TOKEN, "PORT": str(port)}
-        servers.append(subprocess.Popen([os.environ["PROGRAM"]], env=settings))
-        wait_until_up(port)
+with running(PORTS[0]), running(PORTS[1]):
     try_largest_requests()
     try_racing_uploads()
     check_reports()
@@ -186,7 +149,3 @@ try:
     try_crowded_request()
     try_most_teams()
     try_racing_renames()
-finally:
-    for server in servers:
-        server.terminate()
-        server.wait()
