@@ -21,9 +21,10 @@ pub fn add_routes(edit router: http.Router<access.Bearer>) {
   })
 }
 
-type Name = Text where 1 <= it.char_count() <= 100
+// Unlike the names in name.stet, this is measured in characters.
+type AccountName = Text where 1 <= it.char_count() <= 100
 
-data NewAccount is Json { name: Name, role: Role }
+data NewAccount is Json { name: AccountName, role: Role }
 data Added is Json, Row { id: Int }
 
 fn add_account(admin: Admin, edit tx: Tx, new: NewAccount) -> Created<Added> {

@@ -2,8 +2,9 @@
 import json { Json }
 import sql { Row }
 import ./blame
-import ./call { Call, Micros, Name, are_same_calls, has_distinct_ids }
+import ./call { Call, Micros, are_same_calls, has_distinct_ids }
 import ./chain { Piece }
+import ./name { Name }
 import ./tree { Flaw, Tree, calls_in }
 
 part proofs/analysis

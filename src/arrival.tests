@@ -4,12 +4,13 @@ import keys
 import random { Rng }
 import tasks
 import server/scenarios
-import ./call { Call, Name }
+import ./call { Call }
 import ./helpers/agreement { check_everything }
 import ./helpers/drawn { draw_calls, draw_uploads, drawn_names, gather }
 import ./helpers/samples { release_time }
 import ./helpers/service { admin, record_release, rename, send, test_keys, with_server }
 import ./model { History }
+import ./name { Name }
 
 with scenarios
 with Keys, keys.KeyChecks = test_keys()

@@ -1,7 +1,7 @@
 import random { Rng }
-import ./call { Name }
 import ./helpers/calls { Sketch, in_background, sketched, timed }
 import ./model { blamed_at }
+import ./name { Name }
 
 fn chain_of(calls: [Call]) -> Text {
   assembled = tree.assemble(calls)

@@ -1,6 +1,7 @@
 // A slow model of what the service should say, written from NOTES.md. It shares no logic with the
 // service, and has to stay that way, or one slip could change both.
-import ./call { Call, Name }
+import ./call { Call }
+import ./name { Name }
 import ./share { Percent }
 
 // Walks back from the caller's end, for this one microsecond, and looks at every call at each step.

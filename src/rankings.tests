@@ -3,11 +3,12 @@ import tasks
 import server/db
 import server/scenarios { Reply }
 import server/test_db
-import ./call { Call, Name }
+import ./call { Call }
 import ./helpers/calls { in_background, labeled, span, timed }
 import ./helpers/replies { percents }
 import ./helpers/samples { bad_byte, keys_call, odd_names, with_one_request }
 import ./helpers/service { admin, record_release, rename, send, test_keys, with_server }
+import ./name { Name }
 
 with scenarios
 with Keys, keys.KeyChecks = test_keys()

@@ -10,6 +10,7 @@ import server/row_ids { Id }
 import server/verbs { Verbs }
 import ./access { Engineer, Releases }
 import ./comparison { NamedShift, PercentileChange, Shift, Sides }
+import ./name { Name }
 import ./query { Only }
 import ./reports { Breakdown }
 import ./selection { Slow }
@@ -26,9 +27,7 @@ pub fn add_routes(edit router: http.Router<access.Bearer>) {
   })
 }
 
-type ReleaseName = Text where 1 <= it.size <= 200
-
-data NewRelease is Json { name: ReleaseName, released_at: Moment }
+data NewRelease is Json { name: Name, released_at: Moment }
 data Release is Json, Row { id: Id<Releases>, name: Text, released_at: Moment }
 
 fn add_release(engineer: Engineer, edit tx: Tx, new: NewRelease) -> Created<Release> {

@@ -1,13 +1,14 @@
 import keys
 import tasks
 import server/scenarios { wait }
-import ./call { Micros, Name }
+import ./call { Micros }
 import ./helpers/calls { labeled, span, timed }
 import ./helpers/locks { while_crowded }
 import ./helpers/samples { hour_us, release_time, release_us }
 import ./helpers/service {
   add_account, admin, post_release, record_release, send, test_keys, with_server,
 }
+import ./name { Name }
 
 with scenarios
 with Keys, keys.KeyChecks = test_keys()

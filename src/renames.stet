@@ -10,7 +10,7 @@ import server/slots
 import server/verbs { Verbs }
 import ./access { Admin, FormerNames }
 import ./analysis { Analysis, Wait }
-import ./call { CurrentNames, Name, fits_in_path, undecodable }
+import ./name { CurrentNames, Name, NewName, OldName }
 
 pub fn add_routes(edit router: http.Router<access.Bearer>) {
   // With a time limit of its own, a rename that's waiting doesn't use up the other routes' slots.
@@ -18,14 +18,6 @@ pub fn add_routes(edit router: http.Router<access.Bearer>) {
 }
 
 // ## Renaming
-
-type NewName = Name
-  where fits_in_path(it), "can't be U+FFFD, or have a control character, or . or .. as a segment"
-
-// Earlier builds stored teams as U+FFFD, and a rename is how they get their pages.
-type OldName = Name
-  where fits_in_path(it) or it == undecodable,
-    "can't have a control character, or . or .. as a segment"
 
 data Rename is Json { from: OldName, to: NewName } where from != to, "needs two different names"
 
@@ -121,6 +113,6 @@ pub fn relabel(found: Analysis, names: CurrentNames) -> Analysis {
 
   Analysis {
     ..copy found,
-    chain: found.chain.map(wait => Wait { ..copy wait, team: names.get(wait.team) else wait.team }),
+    chain: found.chain.map(wait => Wait { ..copy wait, team: name.current(names, wait.team) }),
   }
 }

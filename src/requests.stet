@@ -11,7 +11,9 @@ import server/slots
 import server/verbs { Verbs }
 import ./access { Collector, Engineer }
 import ./analysis { Analysis, Culprit, Status }
-import ./call { Call, Micros, Name, fits_in_path }
+import ./call { Call, Micros }
+import ./copies
+import ./name { Name, fits_in_path }
 import ./query { Only }
 import ./renames
 
@@ -29,8 +31,7 @@ pub fn add_routes(edit router: http.Router<access.Bearer>) {
   router.query("GET /requests/:id", show_request)
 }
 
-// A team's pages have its name in their paths. This isn't part of Call, so that any call that's
-// already stored can be read.
+// This isn't part of Call, so that any call that's already stored can be read.
 type NewCall = Call
   where fits_in_path(it.team),
     "has a team that's U+FFFD, or has a control character, or . or .. as a segment"
@@ -58,7 +59,7 @@ fn add_calls(edit tx: Tx, collector: Collector, id: Str, uploaded: [Call]) -> Re
   // An upload is never acknowledged unless all of its new calls were passed to be saved.
   claim if succeeds {
     any stored_calls(_, _, read_id) returned stored {
-      read_id == id and any call.unseen(known, sent, _) returned added {
+      read_id == id and any copies.unseen(known, sent, _) returned added {
         known == stored
           and sent == uploaded
           and result.added == added.size
@@ -69,7 +70,7 @@ fn add_calls(edit tx: Tx, collector: Collector, id: Str, uploaded: [Call]) -> Re
   }
 
   // Copies are told from contradictions by the names that were looked up for all of those calls.
-  claim before call.unseen(known, sent, names) {
+  claim before copies.unseen(known, sent, names) {
     any renames.current_names(_, _, teams) returned found {
       found == names and every call in known + sent { teams.has(call.team) }
     }
@@ -81,7 +82,7 @@ fn add_calls(edit tx: Tx, collector: Collector, id: Str, uploaded: [Call]) -> Re
   stored = stored_calls(edit tx, collector, id)
   teams = (stored + uploaded).map(call => call.team)
   names = renames.current_names(edit tx, access.former_names_for_upload(collector), teams)
-  added = call.unseen(stored, uploaded, names) catch e {
+  added = copies.unseen(stored, uploaded, names) catch e {
     fail error.conflict(
       "calls[{e.position}] differs from an earlier call with its id.",
       code: "call_differs",

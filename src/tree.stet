@@ -1,7 +1,8 @@
 // Puts a request's calls, which arrive in any order, into a tree.
 import json { Json }
 import ./blame { wins_tie }
-import ./call { Call, Name, are_same_calls, has_distinct_ids, ids_differ }
+import ./call { Call, are_same_calls, has_distinct_ids, ids_differ }
+import ./name { Name }
 
 part proofs/tree
 
@@ -115,7 +116,7 @@ pub fn missing_parents(calls: [Call]) -> List<Name> {
   missing.keys().sorted()
 }
 
-// The calls' ids have to differ, as the database's key and `call.unseen` see to.
+// The calls' ids have to differ, as the database's key and `copies.unseen` see to.
 pub fn assemble(calls: [Call]) -> Tree {
   require not calls.is_empty(), ids_differ(calls)
   claim succeeds == (is_sound(calls) and not is_too_long(calls))

@@ -2,8 +2,9 @@
 import random { Rng }
 import time
 import server/scenarios { Reply }
-import ../call { Call, Name }
+import ../call { Call }
 import ../model { Line, Option, Period, Verdict }
+import ../name { Name }
 import ./drawn { drawn_names }
 import ./replies { has_field, next_of }
 import ./samples { hour_us, release_us }

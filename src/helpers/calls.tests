@@ -1,5 +1,6 @@
 // Makes calls for tests.
-import ../call { Call, Micros, Name }
+import ../call { Call, Micros }
+import ../name { Name }
 
 // The team and the operation are named after the id, but all three differ, so that a mix-up shows.
 pub fn timed(id: Name, parent_id: Name?, start_us: Micros, end_us: Micros) -> Call {

@@ -1,6 +1,7 @@
 // Draws requests, and splits them into shuffled and repeated uploads.
 import random { Rng }
-import ../call { Call, Name }
+import ../call { Call }
+import ../name { Name }
 import ./samples { hour_us, release_us }
 
 // Requests start within microseconds of these, which are where the windows meet.

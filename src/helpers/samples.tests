@@ -1,6 +1,7 @@
 // Requests, inputs and names that several files' tests use.
 import ../access { Role }
-import ../call { Call, Name }
+import ../call { Call }
+import ../name { Name }
 import ./calls { span }
 import ./service { admin, record_release, send, with_server }
 
