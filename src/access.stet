@@ -11,6 +11,7 @@ import server/http { SignedIn, Staff }
 import server/row_ids
 import server/tables
 import server/verbs
+import ./turns
 
 // ## Callers
 
@@ -51,7 +52,7 @@ pub Engineer is verbs.Caller<Bearer> {
   }
 }
 
-// A report begins its own transaction too.
+// A report begins its own transaction, and has to call this first.
 pub fn Engineer.hold_token(self, edit tx: Tx) { hold_token(edit tx, @caller) }
 
 pub check Admin { staff: Staff<Bearer> }
@@ -64,7 +65,7 @@ pub Admin is verbs.Caller<Bearer> {
   }
 }
 
-// So do a rename and a token's replacement.
+// A rename or a token's replacement begins its own transaction, and has to call this first.
 pub fn Admin.hold_token(self, edit tx: Tx) { hold_token(edit tx, http.caller_of_staff(@staff)) }
 
 // The first migration adds this account, which is an admin.
@@ -99,21 +100,19 @@ fn account_name(bearer: Bearer) -> Text { "{bearer.account_id}" }
 fn hold_token(edit tx: Tx, caller: SignedIn<Bearer>) {
   hash = caller.id.token_hash else return
 
-  // Postgres refuses this lock while `lock_token` has it or is waiting for it. Waiting here would
-  // keep a connection from other callers, and a snapshot would go on seeing the old token.
-  is_held = tx.one<Bool>("select pg_try_advisory_xact_lock_shared({caller.id.account_id})")
-  if is_held != some(true) { fail error.new(401, "That token is being replaced.") }
+  // Waiting here would keep a connection from other callers, and a snapshot would go on seeing the
+  // old token.
+  if not turns.try_share_token(edit tx, caller.id.account_id) {
+    fail error.new(401, "That token is being replaced.")
+  }
 
   own = Accounts.readable(caller.owner())
   found = tx.one<Int>("select id from {own} where token_hash = {hash}")
   if found is none { fail error.new(401, "That token has been replaced.") }
 }
 
-// Waits for the transactions that hold the account's token. Later ones are refused meanwhile. It's
-// a read, since a write would be sent along with the commit, and be saved even after time ran out.
-pub fn lock_token(_: Admin, edit tx: Tx, account_id: Int) {
-  _ = tx.one<Int>("select 1 from pg_advisory_xact_lock({account_id})")
-}
+// Waits for the transactions that hold the account's token. Later ones are refused meanwhile.
+pub fn lock_token(_: Admin, edit tx: Tx, account_id: Int) { turns.lock_token(edit tx, account_id) }
 
 // ## Tables
 // The service belongs to one company, so its timings and releases have no owner.

@@ -1,21 +1,17 @@
 // Admins add accounts, and hand out their tokens.
-import error
 import json { Json }
 import sql { Row }
 import server/auth
 import server/db { Tx }
 import server/http { Created }
 import server/row
-import server/slots
 import server/verbs { Verbs }
 import ./access { Admin, Role }
+import ./turns
 
 pub fn add_routes(edit router: http.Router<access.Bearer>) {
   router.change("POST /accounts", add_account)
-
-  // With a time limit of its own, a replacement that's waiting doesn't use up the other routes'
-  // slots.
-  router.with(http.Options { time_limit: 30s }, group => {
+  router.with(turns.options, group => {
     // A token is never stored, so a retry can't be sent the same one. It gets a new one.
     group.write("POST /accounts/:id/token", replace_token)
   })
@@ -34,12 +30,9 @@ fn add_account(admin: Admin, edit tx: Tx, new: NewAccount) -> Created<Added> {
     """)))
 }
 
-// The account's last token stops working. That may wait for a long report, so one account's
-// replacements queue before they take a connection.
+// The account's last token stops working. That may have to wait for a long report.
 fn replace_token(admin: Admin, id: Int) -> http.Response {
-  slots.run_when_free("token {id}", () => 1, forever, () => {
-    db.transaction(tx => issue_token(edit tx, admin, id))
-  }) else fail error.unavailable("Other replacements of this token took too long.")
+  turns.run(:replacements(id), () => db.transaction(tx => issue_token(edit tx, admin, id)))
 }
 
 // `must_change` fails with 404 if no row matches.

@@ -12,10 +12,11 @@ import ./query { Only }
 import ./renames
 import ./reports
 import ./selection { Selection, Slow }
+import ./turns
 import ./window { Window }
 
 pub fn add_routes(edit router: http.Router<access.Bearer>) {
-  router.with(reports.report_options, group => group.read("GET /delays", list_delays))
+  router.with(turns.options, group => group.read("GET /delays", list_delays))
 }
 
 // A name that's too long to upload just has no blame, as on a team's page.

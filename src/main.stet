@@ -22,6 +22,7 @@ import ./renames
 import ./reports
 import ./requests
 import ./selection
+import ./turns
 
 // In one transaction, an upload locks its request, reads its calls, and saves the analysis of those
 // and the ones that it adds. Otherwise what's ranked could leave out another upload's calls.
@@ -44,7 +45,7 @@ claim before reanalysis.stored_calls(_, id) inside db.transaction {
 
 // In one transaction, a rename waits its turn, and then finds that its team has calls and that no
 // other team has given up the new name. No other code gets to write names.
-claim before access.former_names_to_write inside db.transaction { renames.lock_names returned _ }
+claim before access.former_names_to_write inside db.transaction { turns.lock_names returned _ }
 
 claim before renames.save(_, _, rename) inside db.transaction {
   any renames.has_calls(_, _, team) returned found { team == rename.from and found }
@@ -108,8 +109,8 @@ claim before access.blame_to_write inside db.transaction { access.hold_token ret
 
 // Work that may keep a connection for long queues first, so that it can't take all of them.
 claim before requests.lock_request inside slots.run_when_free { true }
-claim before renames.lock_names inside slots.run_when_free { true }
-claim before access.lock_token inside slots.run_when_free { true }
+claim before turns.lock_names inside slots.run_when_free { true }
+claim before turns.lock_token inside slots.run_when_free { true }
 claim before reports.read_totals inside slots.run_when_free { true }
 claim before selection.select inside slots.run_when_free { true }
 claim before access.blame inside slots.run_when_free { true }
@@ -156,7 +157,8 @@ fn main() {
   }
 
   // Up to four cores serve requests. They share what's created above, the database's connections
-  // and the uploads' queues. Each has its own copy of anything that's created inside `cores.each`.
+  // and the queues in turns.stet. Each has its own copy of anything that's created inside
+  // `cores.each`.
   with Slots = slots.SlotTable.new() {
     cores.each(config.core_count(port), _ => {
       with Db = opened {

@@ -8,10 +8,11 @@ import ./query { Only }
 import ./reports
 import ./selection { Slow }
 import ./share { Delay, Share, Totals }
+import ./turns
 import ./window { Window }
 
 pub fn add_routes(edit router: http.Router<access.Bearer>) {
-  router.with(reports.report_options, group => {
+  router.with(turns.options, group => {
     group.read("GET /teams", rank_teams)
     group.read("GET /teams/:team*", show_team)
   })

@@ -15,13 +15,14 @@ import ./query { Only }
 import ./reports { Breakdown }
 import ./selection { Slow }
 import ./share { Delay }
+import ./turns
 import ./window { Window }
 
 pub fn add_routes(edit router: http.Router<access.Bearer>) {
   router.change("POST /releases", add_release)
   router.query("GET /releases", list_releases)
   router.change("DELETE /releases/:id", delete_release)
-  router.with(reports.report_options, group => {
+  router.with(turns.options, group => {
     group.read("GET /releases/:id/teams", compare_teams)
     group.read("GET /releases/:id/teams/:team*", compare_operations)
   })

@@ -6,22 +6,21 @@ import json { Json }
 import sql { Row }
 import server/db { Tx }
 import server/http
-import server/slots
 import server/verbs { Verbs }
 import ./access { Admin, FormerNames }
 import ./analysis { Analysis, Wait }
 import ./name { CurrentNames, Name, NewName, OldName }
+import ./turns
 
 pub fn add_routes(edit router: http.Router<access.Bearer>) {
-  // With a time limit of its own, a rename that's waiting doesn't use up the other routes' slots.
-  router.with(http.Options { time_limit: 30s }, group => group.write("POST /renames", rename_team))
+  router.with(turns.options, group => group.write("POST /renames", rename_team))
 }
 
 // ## Renaming
 
 data Rename is Json { from: OldName, to: NewName } where from != to, "needs two different names"
 
-// Looking for a team may read every call, so renames queue before they take a connection.
+// Looking for a team may read every call, so a rename can take a while.
 fn rename_team(admin: Admin, rename: Rename) -> Rename {
   // It can't write timings, even through an upload's or reanalysis's helpers.
   claim never uses access.requests_to_write
@@ -30,10 +29,8 @@ fn rename_team(admin: Admin, rename: Rename) -> Rename {
   claim never uses access.requests_to_reanalyze
   claim never uses access.blame_to_reanalyze
 
-  slots.run_when_free("renames", () => 1, forever, () => {
-    db.transaction(tx => apply(edit tx, admin, rename))
-    rename
-  }) else fail error.unavailable("Other renames took too long.")
+  turns.run(:renames, () => db.transaction(tx => apply(edit tx, admin, rename)))
+  rename
 }
 
 fn apply(edit tx: Tx, admin: Admin, rename: Rename) {
@@ -41,7 +38,7 @@ fn apply(edit tx: Tx, admin: Admin, rename: Rename) {
   claim if succeeds { save(_, _, rename) returned _ }
 
   admin.hold_token(edit tx)
-  lock_names(edit tx)
+  turns.lock_names(edit tx)
 
   if not has_calls(edit tx, admin, rename.from) { fail error.not_found() }
   if given_up_by(edit tx, admin, rename.to) is some(team) and team != rename.from {
@@ -50,9 +47,6 @@ fn apply(edit tx: Tx, admin: Admin, rename: Rename) {
 
   save(edit tx, admin, rename)
 }
-
-// Other servers' renames take turns too. With two keys, this can't be any account's lock.
-fn lock_names(edit tx: Tx) { tx.execute("select pg_advisory_xact_lock(1, 1)") }
 
 fn has_calls(edit tx: Tx, admin: Admin, team: Str) -> Bool {
   former_names = access.former_names_to_write(admin).read_only()

@@ -3,23 +3,19 @@ import error
 import format { Flat }
 import sql { Row }
 import server/db { Tx }
-import server/http
 import server/marks
 import server/row
-import server/slots
 import ./access { Engineer }
 import ./durations
 import ./renames
 import ./selection { Selection }
 import ./share { Delay, Total, Totals }
-
-// With a time limit of its own, a report that's waiting doesn't use up the other routes' slots.
-pub const report_options = http.Options { time_limit: 30s }
+import ./turns
 
 // A report over a long window keeps its connection for seconds, so only a few run at once. Each
 // reads one snapshot, so that its totals and its delays are from the same moment.
 pub fn run<R>(engineer: Engineer, make: marks.Snapshot<Tx, R, error.Error>) -> R {
-  slots.run_when_free("reports", () => 6, forever, max_per_tenant: 3, () => {
+  turns.run(:reports, () => {
     db.snapshot(tx => {
       engineer.hold_token(edit tx)
 
@@ -28,7 +24,7 @@ pub fn run<R>(engineer: Engineer, make: marks.Snapshot<Tx, R, error.Error>) -> R
       _ = tx.one<Text>("select set_config('enable_nestloop', 'off', true)")
       make(edit tx)
     })
-  }) else fail error.unavailable("Other reports took too long.")
+  })
 }
 
 // The sum is text, since it may not fit in an Int.

@@ -7,7 +7,6 @@ import server/db { Page, Tx }
 import server/http
 import server/owned
 import server/row
-import server/slots
 import server/verbs { Verbs }
 import ./access { Collector, Engineer }
 import ./analysis { Analysis, Culprit, Status }
@@ -16,13 +15,13 @@ import ./copies
 import ./name { Name, fits_in_path }
 import ./query { Only }
 import ./renames
+import ./turns
 
 // Each upload analyzes its whole request again, so this bounds an upload's work.
 const max_calls = 10_000
 
 pub fn add_routes(edit router: http.Router<access.Bearer>) {
-  // With a time limit of its own, an upload that's waiting doesn't use up the other routes' slots.
-  router.with(http.Options { max_body: 16 << 20, time_limit: 30s }, group => {
+  router.with(http.Options { ..turns.options, max_body: 16 << 20 }, group => {
     // It needs no idempotency key, since a call's id already makes it safe to send again.
     group.write("POST /requests/:id/calls", upload)
   })
@@ -42,17 +41,15 @@ data Upload is Json { calls: Batch }
 data Receipt is Json { added: Int, call_count: Int, status: Status }
 data CallRow is Row { request_id: Text, call: Call }
 
-// Uploads to one request queue here first. If they all waited for its lock in the database, they
-// would take every connection, and hold up the uploads to other requests.
 fn upload(collector: Collector, id: http.Later<Name>, body: Upload) -> Receipt {
   // The router's 404 would look as if the route were missing.
   request_id = id.read() catch _ {
     fail error.with_field(error.bad_request("it must be 1 to 200 bytes, and can't be U+FFFD"), "id")
   }
 
-  slots.run_when_free("request {request_id}", () => 1, forever, () => {
+  turns.run(:uploads(request_id), () => {
     db.transaction(tx => add_calls(edit tx, collector, request_id, body.calls))
-  }) else fail error.unavailable("Other uploads to this request took too long.")
+  })
 }
 
 fn add_calls(edit tx: Tx, collector: Collector, id: Str, uploaded: [Call]) -> Receipt {
