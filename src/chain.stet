@@ -8,55 +8,47 @@ part proofs/chain
 // A stretch of the wait, which is blamed on the call at position `node` in the tree.
 pub data Piece { node: Size, start_us: Micros, end_us: Micros }
 
-pub fn Piece.duration_us(self) -> Int { @end_us - @start_us }
+// ## What's promised of the chain
+// Who is to blame is the rule in blame.stet, and `follows_rule` holds each piece to that. The other
+// terms say what it doesn't, or say it without the rule. Those that only the proof needs are beside
+// the walk, and in proofs/chain.stet.
 
-// ## The rules
-
-// Neither this call nor any above it was marked as background, or ended too long after its parent.
-spec fn is_awaited(nodes: [Node], at: Size) -> Bool {
-  decreases at
-
-  if at >= nodes.size { return false }
-  parent = nodes[at].parent else return true
-
-  parent < at
-    and not nodes[at].call.background
-    and ended_in_time(nodes[at].call, nodes[parent].call.end_us)
-    and is_awaited(nodes, parent)
+pub spec fn follows_rule(nodes: [Node], piece: Piece) -> Bool {
+  piece.node < nodes.size and every time_us in piece.start_us..piece.end_us {
+    is_to_blame(calls_in(nodes), nodes[piece.node].call, time_us)
+  }
 }
 
-// The piece isn't empty, and the call was running all through it.
-spec fn is_during(piece: Piece, call: Call) -> Bool {
-  call.start_us <= piece.start_us < piece.end_us <= call.end_us
-}
-
-pub spec fn is_fair(nodes: [Node], piece: Piece) -> Bool {
-  piece.node < nodes.size
-    and is_awaited(nodes, piece.node)
-    and is_during(piece, nodes[piece.node].call)
-    and is_during(piece, nodes[0].call)
-}
-
-pub spec fn total_us(pieces: [Piece]) -> Int { pieces.sum(piece => piece.end_us - piece.start_us) }
-
+// The rule is about one microsecond at a time, so pieces that follow it could still overlap or
+// leave gaps. These two rule that out.
 spec fn is_in_sequence(pieces: [Piece]) -> Bool {
   every later in 0..pieces.size {
     every earlier in 0..later { pieces[earlier].end_us <= pieces[later].start_us }
   }
 }
 
-// The call that's blamed for this piece was in fact waiting for `child`, for some of that time.
+pub spec fn total_us(pieces: [Piece]) -> Int { pieces.sum(piece => piece.end_us - piece.start_us) }
+
+// An empty or backward piece would follow the rule wherever it lay. This says that the piece has
+// some length, and lies within both its own call and the request.
+pub spec fn is_in_bounds(nodes: [Node], piece: Piece) -> Bool {
+  piece.node < nodes.size
+    and is_during(piece, nodes[piece.node].call)
+    and is_during(piece, nodes[0].call)
+}
+
+spec fn is_during(piece: Piece, call: Call) -> Bool {
+  call.start_us <= piece.start_us < piece.end_us <= call.end_us
+}
+
+// A child that could be waited for ended during the piece, so its parent is blamed for time that it
+// spent waiting. Today's rule never allows that. This uses none of the rule's terms, so it would
+// catch a slip in the rule itself, which `follows_rule` would share.
 spec fn hides_wait(piece: Piece, child: Node) -> Bool {
   child.parent == some(piece.node)
     and not child.call.background
     and child.call.start_us < child.call.end_us
     and piece.start_us < child.call.end_us <= piece.end_us
-}
-
-pub spec fn follows_rule(nodes: [Node], piece: Piece) -> Bool {
-  piece.node < nodes.size and every time_us in piece.start_us..piece.end_us {
-    is_to_blame(calls_in(nodes), nodes[piece.node].call, time_us)
-  }
 }
 
 // ## The walk
@@ -72,14 +64,13 @@ data Visit { piece: Piece, moment_us: Micros }
 // Returns the pieces in order of time. The whole wait starts as the root's, and each child that was
 // waited for takes its own time out of its parent's piece.
 pub fn waiting_chain(tree: Tree) -> List<Piece> {
+  claim every piece in result { follows_rule(tree.nodes, piece) }
   claim is_in_sequence(result)
   claim total_us(result) == tree.root().end_us - tree.root().start_us
-  claim every piece in result { is_fair(tree.nodes, piece) }
+  claim every piece in result { is_in_bounds(tree.nodes, piece) }
   claim every piece in result {
     every child in tree.nodes { not hides_wait(piece, child) }
   }
-
-  claim every piece in result { follows_rule(tree.nodes, piece) }
 
   (nodes, root) = (tree.nodes[..], tree.root())
   if root.duration_us() == 0 { return [] }

@@ -71,7 +71,7 @@ spec fn can_resume(calls: [Call], call: Call, time_us: Int, moment_us: Int) -> B
 // The walk keeps this true of every open piece.
 spec fn is_on_track(nodes: [Node], visit: Visit) -> Bool {
   piece = visit.piece
-  is_fair(nodes, piece)
+  is_in_bounds(nodes, piece)
     and piece.end_us <= visit.moment_us <= nodes[piece.node].call.end_us
     and every time_us in piece.start_us..piece.end_us {
       is_followed(nodes, piece.node, time_us)
@@ -81,7 +81,7 @@ spec fn is_on_track(nodes: [Node], visit: Visit) -> Bool {
 
 // And this of every settled one.
 spec fn is_right(nodes: [Node], piece: Piece) -> Bool {
-  is_fair(nodes, piece)
+  is_in_bounds(nodes, piece)
     and follows_rule(nodes, piece)
     and every child in nodes { not hides_wait(piece, child) }
 }
