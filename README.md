@@ -1,177 +1,138 @@
 # Why Playback Starts Slowly
 
-An HTTP service on Postgres that finds which calls kept a viewer waiting for a video to start. Collectors upload timing records in any order. The service finds each request's *waiting chain*, ranks teams by their share of the delay, and shows how that changed after a release.
-
-It walks back from the request's end, and looks for the child that was waited for at a moment: first the parent's recorded end, and then the recorded start of the child that it last chose. It goes into each child that it chooses. Time when no child was being waited for is the parent's own.
-- A child qualifies if it ended by that moment. Hosts' clocks disagree, so it also does if it ended late by at most 10 ms, and by less than half of its own length. One that's marked as background, or took no time, never does.
-- Of those, the one whose end is nearest to the moment is chosen. If two are equally near, it's the one that ended earlier.
-- A late child, and all that it called, is blamed only up to that moment. Its own children are still chosen from its recorded end.
-
-Recorded times are never changed, and the 10 ms isn't a setting. Larger clock errors still move blame to the parent, and an unmarked background call that ends in time, or within the allowance, can be blamed. NOTES.md has the finer points.
-
-**Mark short calls that nobody waits for as background.** A short, unmarked call that runs across the end of a long sibling can move all of that sibling's blame to their parent, even if every clock is right. Say that a 1,000 ms request has drm from 0 to 900 ms, and a log call from 885 to 905. The log call is chosen, and drm ended 15 ms after that began, so drm gets no blame and the parent gets 980 ms. If the collector sends the log call with `"background": true`, drm gets its 900 ms. A stored call can't be changed, so it has to be marked when it's first uploaded.
+This HTTP service finds which calls kept a viewer waiting for a video to start. Pressing play sets off a tree of calls, many of them side by side, so the slowest may not matter at all. Collectors upload each call's timings, in any order, and the service finds each request's *waiting chain*: the calls that were being waited for. Engineers then see each team's share of the delay, and how a release changed it.
 
 ## Running it
-Build it with `stet build`, and give it a database on Postgres 14 or later. It creates its own tables, and listens on HOST and PORT, or else 127.0.0.1:8080.
+You need Stet, bash, curl, and Postgres 14 or later. Build the server and start it:
 
-    export DATABASE_URL=postgres://localhost/playback
+    stet build
     export ADMIN_TOKEN=$(openssl rand -hex 16)
-    tmp/main &
+    kit/bin/with-database tmp/main &
+    until curl -sf 127.0.0.1:8080/healthz; do sleep 1; done
 
-Upload a request, and look at it:
+That starts a database for development, in data/. To use your own, set DATABASE_URL and run `tmp/main`, which creates its tables. HOST and PORT change where it listens.
 
-    api() { path=$1; shift; curl -s -H "Authorization: Bearer $ADMIN_TOKEN" "127.0.0.1:8080$path" "$@"; }
+As the admin, add a collector and an engineer, and issue their tokens. In a new database, they are accounts 2 and 3.
 
-    api /requests/r1/calls --json '{"calls": [
-      {"id": "d", "parent_id": "a", "team": "drm", "operation": "license", "start_us": 1800000000040000, "end_us": 1800000000095000},
+    api() { curl -s -w '\n' -H "Authorization: Bearer $1" "127.0.0.1:8080$2" "${@:3}"; }
+
+    api $ADMIN_TOKEN /accounts --json '{"name": "edge collector", "role": "collector"}'
+    api $ADMIN_TOKEN /accounts --json '{"name": "Ann", "role": "engineer"}'
+    COLLECTOR=$(api $ADMIN_TOKEN /accounts/2/token -X POST | cut -d '"' -f 4)
+    ENGINEER=$(api $ADMIN_TOKEN /accounts/3/token -X POST | cut -d '"' -f 4)
+
+As the collector, upload a request of 100 ms. Times are microseconds since 1970, and this one starts at 08:00 UTC on 2027-01-15. The call with no `parent_id` is its root.
+
+    api $COLLECTOR /requests/r1/calls --json '{"calls": [
+      {"id": "a", "team": "player", "operation": "play", "start_us": 1800000000000000, "end_us": 1800000000100000},
       {"id": "b", "parent_id": "a", "team": "artwork", "operation": "poster", "start_us": 1800000000000000, "end_us": 1800000000090000},
       {"id": "c", "parent_id": "a", "team": "cdn", "operation": "manifest", "start_us": 1800000000000000, "end_us": 1800000000040000},
-      {"id": "a", "team": "player", "operation": "play", "start_us": 1800000000000000, "end_us": 1800000000100000}]}'
-    api /requests/r1
-    api /teams
-    api /releases --json '{"name": "drm 2.0", "released_at": "2027-01-15T09:00:00Z"}'
-    api /releases/1/teams
+      {"id": "d", "parent_id": "a", "team": "drm", "operation": "license", "start_us": 1800000000040000, "end_us": 1800000000095000}]}'
 
-The ranking is drm 55%, cdn 40% and player 5%. The poster was the slowest of the three calls, and gets no blame. The release shows a `change` for each team once there are requests on both sides of it.
+As the engineer, look at its chain, and rank the teams:
 
-## Finding who is behind the slowest starts
-Say that a ranking's `p50_us` is as usual, but its `p99_us` has jumped to a second. Rank just the slowest 1% of starts:
+    api $ENGINEER /requests/r1
+    api $ENGINEER /teams
 
-    api '/teams?from=2027-01-15T08:00:00Z'
-    api '/teams?from=2027-01-15T08:00:00Z&slowest=1'
+The ranking is drm 55%, cdn 40% and player 5%. The poster was the slowest of the three calls, but nobody waited for it, so it gets no blame.
 
-If drm is now first, with 93%, see which of its operations is to blame, and then list the requests that it delayed most:
+Now record a release at 09:00, upload a slower request from 10:00, and compare the two sides:
 
-    api '/teams/drm?from=2027-01-15T08:00:00Z&slowest=1'
-    api '/delays?team=drm&operation=license&from=2027-01-15T08:00:00Z&slowest=1'
+    api $ENGINEER /releases --json '{"name": "drm 2.0", "released_at": "2027-01-15T09:00:00Z"}'
+    api $COLLECTOR /requests/r2/calls --json '{"calls": [
+      {"id": "a", "team": "player", "operation": "play", "start_us": 1800007200000000, "end_us": 1800007200200000},
+      {"id": "c", "parent_id": "a", "team": "cdn", "operation": "manifest", "start_us": 1800007200000000, "end_us": 1800007200040000},
+      {"id": "d", "parent_id": "a", "team": "drm", "operation": "license", "start_us": 1800007200040000, "end_us": 1800007200195000}]}'
+    api $ENGINEER /releases/1/teams
 
-Take the first item's `id`, and its `chain` shows what the viewer was waiting for at each moment:
+drm comes first, with the `change` `{"mean_us":100000,"percentage_points":22.50}`. It now costs each viewer 100 ms more. To see who is behind the slowest 1% of starts, and which requests drm delayed most among them, ask:
 
-    api /requests/r1
-
-The *reports* are the ranking, a team's page and both release comparisons. Each report, or each side of a release, has `p50_us`, `p90_us` and `p99_us`, unless its window has no complete requests. `p90_us` is the shortest of their durations that at least 90% of them don't exceed. A comparison's top-level `change` is each of those after less before, if both sides have them.
-
-A report, or a list of delays, takes one of two options that set a cutoff:
-- `slowest=N`, from 1 to 100, takes N% of the window's complete requests, rounded up and longest first. The cutoff is the shortest of those. Each side of a release finds its own.
-- `min_duration_us=D` makes the cutoff D.
-
-It then counts just the complete requests that lasted at least the cutoff, including all that tie. A report also gives `cutoff_us`, if there is one, and how many `faster_requests` it left out. Its percentiles and `excluded_requests` stay the same.
-
-Nothing is sampled. On four cores, a window of a million requests of three calls takes up to 3 s, or 9 s before Postgres has updated its statistics, and a release with a million on each side takes twice that.
-
-## Renaming a team
-When a team takes a new name, or a collector spells it differently, an admin can bring its history together:
-
-    api /renames --json '{"from": "drm", "to": "licensing"}'
-
-Chains, reports and lists of delays then show that team as licensing, for requests of any date. Collectors needn't change, since calls that are still uploaded as drm's count as licensing's. One that does change can send a stored call again under the new name, and it still counts once. Asking about drm is like asking about any name that has no blame.
-
-**A merge can't be undone.** If a team is already called `to`, the two become one for good, so check the name first. Their delays are added together, as are those of their operations that share a name. A team can be renamed again, also back to a name that it had before, but that doesn't split it.
-
-A rename is refused, in this order, with:
-- 400, if either name is missing or isn't one that an upload would accept for a team, or if the two are the same. But `from` may be U+FFFD, which earlier builds accepted.
-- 404, if no stored call belongs to a team that's now called `from`.
-- 409 and the code `name_given_up`, if a different team has given up `to`. Old links would otherwise lead to the wrong team.
-
-No timings are rewritten, so a rename takes under a second with a million small requests stored. A build from before renames existed still shows the names that were uploaded.
-
-## If ADMIN_TOKEN leaks
-Changing ADMIN_TOKEN doesn't end the tokens that its holder issued, whether to account 1, to other accounts or to admins that they added. To end them all:
-1. Stop every copy of the server, so that nobody can issue another meanwhile.
-2. End every issued token, and list the accounts, which no route does:
-
-       psql "$DATABASE_URL" -c 'update account set token_hash = null' -c 'select id, name, role from account order by id'
-
-3. Start the servers with a new ADMIN_TOKEN.
-4. Issue a new token, with `POST /accounts/:id/token`, to each account that you know to be yours. Collectors and engineers get 401 until they have theirs, and an account with no token can do nothing.
-
-## Upgrading
-Requests that were stored before the 10 ms allowance and the 10-minute limit get both rules, with nothing sent again. The server analyzes them again, newest first. It spends up to 10 s on a first batch before it listens, and does the rest in the background, at about 700 small requests a second on four cores. A restart keeps what's been done. Meanwhile:
-- Uploads work as usual, and `GET /requests/:id` already follows the new rules.
-- A ranking, a release's comparison or a list of delays gets 503 with the code `reanalyzing`, until every request from its window's start onward has been done. So recent windows come back first, and the ranking of all time last.
-- `GET /requests` may still list a request of over 10 minutes as `complete`.
-
-A copy of the older build can keep taking uploads, and the new one looks for what it has saved every 5 s. But that keeps reports getting 503, and the older copy's own reports mix the two rules, so stop it once the new one is up.
+    api $ENGINEER '/teams?slowest=1'
+    api $ENGINEER '/delays?team=drm&slowest=1'
 
 ## Routes
 Callers send a bearer token. An admin, such as the holder of ADMIN_TOKEN, may call every route.
 
 | Route | Role | What it does |
 |-|-|-|
-| `POST /requests/:id/calls` | collector | Adds `calls` to a request. It's safe to send again. Times are microseconds since 1970, the root has no `parent_id`, and `"background": true` marks a call that its parent didn't wait for |
-| `GET /requests/:id` | engineer | Its `status`, and its `chain` if that's `complete`. An `incomplete` request lists its `missing_parents`, and an `invalid` one has the `flaw` `several_roots`, `cycle` or `too_long`, which is a root of over 10 minutes |
-| `GET /requests?status=&min_duration_us=` | engineer | Requests, newest first |
-| `GET /teams?from=&to=` | engineer | Teams, by their delay in the complete requests that started in that window. Its ends are RFC 3339 times, and are optional |
-| `GET /teams/:team?from=&to=` | engineer | One team's share, and its operations |
-| `GET /delays?team=&operation=&from=&to=` | engineer | The requests in which that `team`, or that operation of it, has blame, with the largest `delay_us` first, and then the newest. Later pages keep the first page's cutoff |
-| `POST /releases`, `GET /releases`, `DELETE /releases/:id` | engineer | Records, lists and deletes releases |
-| `GET /releases/:id/teams?hours=24` | engineer | Each team's share for that long `before` and `after` the release, and the `change`, worst first |
-| `GET /releases/:id/teams/:team?hours=24` | engineer | The same for one team and its operations |
-| `POST /renames` | admin | Renames the team `from` to `to`, or merges it into the team of that name, and replies with both |
-| `POST /accounts` | admin | Adds an account with a `name` and a `role` |
-| `POST /accounts/:id/token` | admin | Issues its token, and ends the last one that was issued. It doesn't end ADMIN_TOKEN |
-| `GET /healthz` | none | Says whether the server is up |
+| `POST /requests/:id/calls` | collector | It adds `calls` to a request, and is safe to send again. `"background": true` marks a call that its parent didn't wait for. |
+| `GET /requests/:id` | engineer | It shows the `status`. A `complete` request has a `chain`, an `incomplete` one has `missing_parents`, and an `invalid` one has a `flaw`. |
+| `GET /requests?status=&min_duration_us=` | engineer | It lists requests, newest first. |
+| `GET /teams?from=&to=` | engineer | It ranks teams by their delay in the complete requests that started in that window. Both ends are optional RFC 3339 times. |
+| `GET /teams/:team?from=&to=` | engineer | It shows one team's share, and ranks its operations. |
+| `GET /delays?team=&operation=&from=&to=` | engineer | It lists the requests that a team, or one of its operations, delayed. The largest `delay_us` is first, and then the newest. |
+| `POST /releases`, `GET /releases`, `DELETE /releases/:id` | engineer | They record, list and delete releases. |
+| `GET /releases/:id/teams?hours=24` | engineer | It shows each team's share for that long `before` and `after` the release. If both sides have requests, it shows the `change`, worst first. |
+| `GET /releases/:id/teams/:team?hours=24` | engineer | It does the same for one team and its operations. |
+| `POST /renames` | admin | It renames the team `from` to `to`, and replies with both. |
+| `POST /accounts` | admin | It adds an account with a `name` and a `role`. |
+| `POST /accounts/:id/token` | admin | It issues the account's token, and ends the last one that was issued. |
+| `GET /healthz` | none | It says whether the server is up. |
 
-A share has its total `delay_us`, its `mean_us` per request that the report counts, and its `percent` of the time that those viewers waited. Requests, delays and releases are listed 100 at a time: pass a page's `next` as `after`, and a `limit` for fewer.
+The two rankings and the two comparisons are the *reports*. In them, a share has its total `delay_us`, its `mean_us` per counted request, and its `percent` of the time that those viewers waited. A window that has complete requests also has their `p50_us`, `p90_us` and `p99_us`, and a comparison's top-level `change` says how those moved, if both sides have them.
 
-Every GET but `/healthz` answers 400 to a query name that it doesn't take, even with an empty value, and gives that name as the error's `field`.
+A report or a list of delays takes one of two options, and then counts only the requests that lasted at least a cutoff:
+- `slowest=N`, from 1 to 100, takes the slowest N% of the window's complete requests, rounded up, and makes the shortest of those the cutoff. Each side of a release finds its own.
+- `min_duration_us=D` makes the cutoff D.
 
-## What's proved
-The proofs stop at the SQL and the JSON. They don't know what a statement reads, saves or locks, or how a reply is written, and they don't cover a route's passing on a proved answer. All of that is only tested. Nor do they rule out a panic, running out of time, or an upload, rename or report being refused when it shouldn't be.
+A report then gives any `cutoff_us`, and how many `faster_requests` it left out. Its percentiles and `excluded_requests` stay the same.
 
-Of a request's chain, given the calls that were read from the database:
-- A request is complete exactly when it has one root, which lasts at most 10 minutes, and every call's parents lead to it. It's `too_long` exactly when the root's length is all that's wrong.
-- It's incomplete exactly when a parent is missing, and lists just the missing ones.
-- Unless it's complete, it has no chain and no blame, and starts with its earliest call.
-- A complete request's start and duration are its root's. The pieces of its chain never overlap, lie within the request, and add up exactly to its duration.
-- Each piece names one of the request's calls. All through the piece, the viewer was waiting for that call, and it was running and not waiting for a call of its own. src/blame.stet defines waiting, ties included, and only one call fits at a time.
-- No piece is blamed on a call that was marked as background or ended too long after its parent to qualify, or on anything below one. The root's own mark is ignored.
-- Of two siblings that ran at once for over 10 ms, at most one is blamed, however slow the other was.
-- The order of the calls never changes which one a microsecond is blamed on.
-- A request's blame for each team and operation is the sum of its pieces on the chain, and is at most 10 minutes in all.
+Lists come 100 at a time. Pass a page's `next` as `after`, and a `limit` for fewer.
 
-Of an upload:
-- It adds exactly the calls that aren't stored yet, each once. It finds a contradiction exactly when two calls share an id, and differ in more than being under two names of one team. It asks for the current name of every stored and uploaded call's team, but finding those is only tested.
-- In one transaction, it locks its request, reads the stored calls, and only then saves the analysis of those and the added ones. Reanalysis after an upgrade does the same with the stored calls alone.
-- A receipt is only made once all of the new calls have been handed over to be saved, and it counts them.
-- Only uploads and reanalysis use the functions in src/access.stet that let timings be written.
+## What's proved, and what's only tested
+The proofs cover every input, but they stop at the SQL and the JSON. They don't rule out a panic, running out of time, or a call being refused when it shouldn't be.
 
-Of a rename:
-- In one transaction, it locks the names, learns from the database that `from` has calls and that no different team has given up `to`, and only then saves.
-- A rename that gets 200 has been saved. The proved part is that its transaction can't succeed without the step that saves. That the 200 depends on that transaction is only tested.
-- It uses none of the functions that let timings be written. A report's counts, `wait_us`, percentiles and cutoff are read without looking at renames.
-- Showing current names on a chain changes each piece's team, and nothing else. No piece is moved, joined or lost. Finding the current names, and adding up a merged team's delays, are only tested.
+Given what the database returns, these are proved:
+- **A request's status is right.** It's complete exactly when its calls form one tree whose root lasts at most 10 minutes, and incomplete exactly when a parent is missing. Only a complete request has any blame.
+- **A chain adds up.** Its pieces never overlap, and add up exactly to the request's duration. The blame for each team and operation is the sum of its pieces.
+- **The right call is blamed.** Each microsecond goes to the one call that the rule in src/blame.stet names, whatever the calls' order. Background calls get none, and of two siblings that ran at once for over 10 ms, at most one gets any.
+- **An upload loses no call, and counts none twice.** It finds a contradiction exactly when two calls share an id, and differ in more than being under two names of one team. It locks its request before it reads the stored calls, and makes its receipt only once the new ones have been handed over to be saved.
+- **A report's arithmetic is right.** That covers means, percentages, changes, and the formulas for percentiles and cutoffs. A comparison lists each name from either side once. Delays and totals are asked for with the same window and cutoff, in one snapshot, after a check for requests that need reanalysis.
+- **A rename leaves timings alone.** Before it saves, it takes its lock, and learns that `from` has calls and that no different team has given up `to`. It uses none of the functions that write timings. Showing current names moves no piece of a chain, and a report's totals are read without looking at renames.
+- **Checks come first.** A route checks its caller's token again in each transaction, before it gets any of today's tables. Uploads, renames, tokens' replacements, reports and lists of delays queue before they ask for their locks or read their windows.
 
-Of a report, given the totals, delays and sorted durations that the database returns:
-- `mean_us` is the delay divided by the requests, and `percent` is its part of the wait. Both are rounded to the nearest.
-- A share's change is after less before, and is absent exactly when a side has no requests. A percentile's change is too, and is absent exactly when a side has no percentiles.
-- A release's comparison lists each name from either side once, and no other. Each side has that name's own delay, as a share of that side's totals.
-- The formula for a percentile picks the shortest duration that at least that percentage of the requests don't exceed.
-- The formula for `slowest=N` picks a cutoff that at least N% of the requests reach, and under N% exceed.
-- A report's delays and totals are asked for with the same window and cutoff, from one snapshot of the database.
-- A report, or a list of delays, first checks in that snapshot for requests that still need reanalysis.
+These are only tested:
+- The statements read, lock, add up and save the right rows, and the routes give the proved functions the right values, and reply with their answers. That includes finding current names, and adding up merged teams. src/arrival.tests sends shuffled, repeated and simultaneous uploads, and renames between uploads, and compares every chain, report and list of delays with the slow model in src/model.tests.
+- Each route refuses the wrong roles, replaced tokens, and the names and query options that it doesn't take.
+- An upload or a rename is saved whole or not at all, whatever crashes, and an upgrade finds and replaces all outdated blame.
+- A list's pages keep their cutoff, and repeat or skip nothing, while uploads go on.
+- A crowd of waiting calls leaves database connections for other callers.
+- A clock that's off by up to 5 ms moves blame no further than its own error, where calls take turns and last over 20 ms.
+- The largest requests, races between two servers, and busy windows are answered correctly and in time. The scripts in test/ try those on the built program, and slow/million.sh, which is run by hand, tries a million requests.
 
-Of tokens and busy servers:
-- A route checks its caller's token again in each transaction, before it gets any of today's tables from src/access.stet. That the check refuses a replaced token is only tested.
-- Uploads, renames and tokens' replacements queue before they ask for their locks, and reports and lists of delays before they read their windows. That this leaves database connections for other callers is only tested.
+Some rules are also checked as the service runs. The database refuses saved blame that doesn't add up to its request's duration or have its start, and a team's current name that has been given up. Each analysis checks that its calls' ids differ, and each share that it's within the total wait.
 
-## What's checked at run time
-- The database checks at each commit that a request's saved blame adds up to its duration, that only complete requests have any, and that each blame row has its request's start.
-- It also checks that no team's current name is one that has been given up.
-- Each analysis checks that its calls' ids differ, and each share that its delay is within the total wait. The request fails if not.
+## How blame is decided
+The service walks back from a request's end, and looks for the child that was waited for at a *moment*. That's first the parent's end, and then the start of the child that it last chose. It goes into each chosen child in the same way, and time when no child was waited for is the parent's own.
 
-## What's only tested
-- That the routes pass the right values to the proved functions, and reply with their answers.
-- The statements that lock, save, pick a window, sort its durations, apply a cutoff, add up the rankings and list delays, the order of a report's lines, and the windows around a release. src/arrival.tests sends drawn calls in shuffled, split, repeated and simultaneous uploads, and compares each request, ranking, release comparison and list of delays with the slow model in src/model.tests, with each option and with none. That covers counting a request whole, and a list's adding up to its report.
-- The statements that save a rename, find a team's calls and look up current names, and so a rename's refusals and the sums after a merge. src/arrival.tests also draws renames between uploads, and calls that are sent again under other names, and compares their replies and every report with the model.
-- That a list's pages keep their cutoff, and repeat or skip nothing, while uploads go on.
-- That a clock that's off by up to 5 ms moves blame no further than its own error, where calls take turns and last over 20 ms.
-- That outdated blame is found and replaced, and that reports are refused until then.
-- That a replaced token is refused, even for a call that was already under way. So is one that's being replaced, on every route, and neither those calls nor the replacement hold up other accounts.
-- That the queues are short enough to leave connections for other calls.
-- That a team's name is accepted exactly when its pages can be asked for, and that an upload gets 400 for just the request ids that NOTES.md lists.
-- That a read refuses the query names that it doesn't take, and reads the rest. One test finds every GET route, including any that's added later, and tries each name on it.
-- That an upload or a rename is saved whole or not at all, whatever crashes.
-- Roles. One test finds every route, including any that's added later, and tries it as each role.
-- The largest requests, and uploads and renames that race through two servers, which test/largest.py sends to the built program.
-- That renames, and reports on busy windows, answer in time, even with stale statistics. test/busy_hours.py tries 30,000 requests to a window, and slow/million.sh, which is run by hand, a million.
+A child qualifies if it ended by that moment, took some time, and isn't marked as background. Hosts' clocks disagree, so it may also be late by up to 10 ms, and by less than half of its own length. The one that ended nearest to the moment is chosen. NOTES.md has the finer points.
+
+## Limits, and what to do about them
+
+### Mark the calls that nobody waits for
+An unmarked background call can be blamed if it ends in time. A short one can even move all of a long sibling's blame to their parent. Say that a 1,000 ms request has drm from 0 to 900 ms, and a log call from 885 to 905. The log call is chosen, and drm ended 15 ms after that began, so drm gets nothing and the parent gets 980 ms. If the log call has `"background": true`, drm gets its 900 ms. A stored call can't be changed, so mark it when it's first uploaded.
+
+Clock errors of over 10 ms also move blame to the parent. That allowance isn't a setting, so keep hosts' clocks in step.
+
+### Large requests and long windows take time
+Each upload analyzes its whole request again, which takes about 0.2 s at 9,000 calls, so send a large request in few uploads. Reports sample nothing. On four cores, a window of a million requests of three calls takes up to 3 s, or 9 s before Postgres has updated its statistics, and a release with a million on each side takes twice that. Ask for a shorter window if that's too slow.
+
+### A merge can't be undone
+After a rename, chains, reports and lists show the new name, for requests of any date. Collectors needn't change, since calls that are uploaded with the old name count as the new one's. If a team is already called `to`, the two become one for good, so check the name first. A team can be renamed again, even to a name that it had before, but that doesn't split it.
+
+### Changing a leaked ADMIN_TOKEN isn't enough
+That doesn't end the tokens that its holder issued, whether to account 1, to other accounts or to admins that they added. To end them all:
+1. Stop every copy of the server, so that nobody can issue another meanwhile.
+2. End every issued token, and list the accounts, which no route does:
+
+       psql "$DATABASE_URL" -c 'update account set token_hash = null' -c 'select id, name, role from account order by id'
+
+3. Start the servers with a new ADMIN_TOKEN.
+4. Issue a new token to each account that you know to be yours. An account can do nothing until it has one.
+
+### Reports wait after an upgrade
+Requests that were stored before the 10 ms allowance and the 10-minute limit are analyzed again, newest first, at about 700 small requests a second. The server spends up to 10 s on that before it listens, and a restart keeps what's been done.
+
+Meanwhile, uploads and chains work as usual, though `GET /requests` may list an overlong request as `complete`. A report or a list of delays gets 503 with the code `reanalyzing`, until every request from its window's start onward has been done. So ask later, or for a more recent window.
+
+Stop the older build once the new one is up. The new one looks for its uploads every 5 s, but they keep reports getting 503. An older build's own reports mix the two rules, and may ignore renames.
